@@ -1,0 +1,124 @@
+const hour = 3600
+
+// A change on March 1, 2027. Other tests vary it.
+const spring = Rule {
+  line: 1,
+  part: :save,
+  amount: hour,
+  day: YearlyDay { month: 3, choice: :fixed(1) },
+  time_of_day: 2 * hour,
+  reference: :wall,
+  first_year: 2027,
+  last_year: 2027,
+}
+
+const autumn = Rule {
+  ..spring,
+  line: 2,
+  amount: 0,
+  day: YearlyDay { month: 10, choice: :fixed(1) },
+}
+
+// The transitions of a zone whose base is -05:00.
+fn transitions(take rules: List<Rule>) -> List<Text> {
+  compile(ZoneRules { base: -5 * hour, rules }).transitions
+    .map(change => "{calendar.instant_text(change.at)} {calendar.offset_text(change.offset)}")
+}
+
+test "a rule's time is read on its own clock, as it stands before the change" {
+  (reference, utc) = each((Reference.wall, "06"), (Reference.standard, "07"), (Reference.utc, "02"))
+  expect transitions([Rule { ..autumn, reference }, spring])
+    == ["2027-03-01T07:00:00Z -04:00", "2027-10-01T{utc}:00:00Z -05:00"]
+}
+
+test "a new base and the end of a saving at one moment leave the clocks alone" {
+  new_base = Rule { ..autumn, part: :base, amount: -4 * hour }
+  new_base_in_utc = Rule { ..new_base, reference: :utc, time_of_day: 6 * hour }
+  expect transitions([spring, autumn, each(new_base, new_base_in_utc)])
+    == ["2027-03-01T07:00:00Z -04:00"]
+}
+
+test "a rule with no last year goes on past 9999" {
+  rules = [spring, autumn].map(rule => Rule { ..rule, first_year: 9999, last_year: none })
+  expect transitions(rules).last() == "10000-10-01T06:00:00Z -05:00"
+}
+
+test "two savings at one moment are refused, unless they agree" {
+  expect transitions([spring, Rule { ..spring, line: 2, amount: 0 }]) fails Problem {
+    line: 2,
+    message: "in 2027, line 1 sets a different save at the same moment",
+  }
+
+  expect transitions([spring, spring]) == transitions([spring])
+}
+
+test "a change at a time that the clock never reaches is refused" {
+  skipped = Rule { ..spring, line: 2, amount: 0, time_of_day: each(2 * hour + 1, 3 * hour) }
+  expect transitions([spring, skipped]) fails Problem {
+    line: 2,
+    message: "in 2027, line 1 makes the clock jump to or past this time",
+  }
+}
+
+test "it's refused even if the clock is later put back over that time" {
+  skipped = Rule { ..spring, line: 2, time_of_day: 2 * hour + 60 }
+  put_back = Rule { ..spring, line: 3, amount: -hour, time_of_day: 3 * hour + 60 }
+  expect transitions([spring, skipped, put_back]) fails Problem { line: 2, .. }
+}
+
+test "February 29 is refused in a year that lacks it" {
+  day = YearlyDay { month: 2, choice: :fixed(29) }
+  expect transitions([Rule { ..spring, day, first_year: 2028, last_year: 2029 }]) fails Problem {
+    line: 1,
+    message: "there is no such date in 2029",
+  }
+}
+
+type SmallAmount = Int where -3 <= it <= 3
+type SmallTime = Int where 0 <= it <= 20
+data SmallRule { part: Part, amount: SmallAmount, second: SmallTime, reference: Reference }
+type SmallRules = List<SmallRule> where it.size <= 5
+
+// Lets three clocks tick through the first seconds of 1970, and returns the offset in each. Returns
+// none if the rules contradict each other, or if a clock jumps to or past a rule's time.
+fn offsets_by_ticking(first_base: Int, rules: [SmallRule]) -> List<Int>? {
+  var base = first_base, save = 0, waiting = copy rules, offsets = List<Int>()
+  for now in -10..40 {
+    shown = [now + base + save, now + base, now]
+    due = waiting.filter(rule => rule.second == shown[Int(rule.reference)])
+    waiting.retain(rule => rule.second != shown[Int(rule.reference)])
+    for rule in due {
+      if due.any(other => other.part == rule.part and other.amount != rule.amount) { return none }
+      if rule.part is :base { base = rule.amount } else { save = rule.amount }
+    }
+
+    shown_after = [now + base + save, now + base, now]
+    if waiting.any(rule => rule.second <= shown_after[Int(rule.reference)]) { return none }
+    offsets.push(base + save)
+  }
+
+  offsets
+}
+
+fn offsets_by_compiling(base: SmallAmount, small_rules: [SmallRule]) -> List<Int>? {
+  rules = small_rules.map(rule => Rule {
+    line: 1,
+    part: rule.part,
+    amount: rule.amount,
+    day: YearlyDay { month: 1, choice: :fixed(1) },
+    time_of_day: rule.second,
+    reference: rule.reference,
+    first_year: 1970,
+    last_year: 1970,
+  })
+
+  timeline = compile(ZoneRules { base, rules }) catch _ { return none }
+  List.filled_by(50, index => Int(timeline.at_instant(index - 10).offset))
+}
+
+test "the table agrees with clocks that tick a second at a time" (
+  base: SmallAmount,
+  rules: SmallRules,
+) {
+  expect offsets_by_compiling(base, rules) == offsets_by_ticking(base, rules)
+}
