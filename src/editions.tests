@@ -1,0 +1,80 @@
+// The first transition of a zone at +02:00 that has this one rule.
+fn first_change(rule: Str) -> Text {
+  transition = read("zone A\nbase +02:00\n{rule}").zones["A"].transitions[0]
+  "{calendar.instant_text(transition.at)} {calendar.offset_text(transition.offset)}"
+}
+
+test "each way to name a day" {
+  (day, date) = each(
+    ("the first Sunday in April", "2027-04-04"),
+    ("second Monday in March", "2027-03-08"),
+    ("the third Friday in May", "2027-05-21"),
+    ("the fourth Sunday in October", "2027-10-24"),
+    ("THE LAST SUNDAY IN OCTOBER", "2027-10-31"),
+    ("the Friday on or after March 23", "2027-03-26"),
+    ("the Saturday on or before March 30", "2027-03-27"),
+    ("December 25", "2027-12-25"),
+  )
+  expect first_change("save +01:00 on {day} at 02:00 in 2027") == "{date}T00:00:00Z +03:00"
+}
+
+test first_change {
+  "save +00:30 on May 1 at 24:00 from 2027"          => "2027-05-01T22:00:00Z +02:30"
+  "save -01:00 on May 1 at 01:00 UTC in 2027"        => "2027-05-01T01:00:00Z +01:00"
+  "base -11:00 on May 1 at 3:00:07 standard in 2027" => "2027-05-01T01:00:07Z -11:00"
+}
+
+test "comments, blank lines, CR LF and a byte-order mark are skipped" {
+  edition =
+    read("\u{feff}# Two zones\r\n\r\nzone b/B # first\r\n\tbase +01:00\r\nzone A\nbase -1:00")
+  expect edition.zones.keys() == ["b/B", "A"]
+  expect edition.zones["A"].initial == -3600
+}
+
+test "a range of years includes both ends" {
+  edition = read("""
+    zone A
+      base +00:00
+      save +01:00 on May 1 at 00:00 from 2027 through 2029
+      save +00:00 on June 1 at 00:00 from 2020
+    """)
+  expect edition.zones["A"].transitions.map(change => calendar.year_of(change.at))
+    == [2027, 2027, 2028, 2028, 2029, 2029]
+  expect edition.last_named_year == 2029
+}
+
+fn refusal(text: Str) -> Text {
+  _ = read(text) catch problem { return "{problem.line}: {problem.message}" }
+  "accepted"
+}
+
+test refusal {
+  "# nothing"                              => "1: there are no zones"
+  "base +01:00"                            => `1: a "zone" line has to come first`
+  "zone"                                   => "1: expected the zone's name, but found the end of the line"
+  "zone New York"                          => `1: expected the end of the line, but found "York"`
+  "\nzone A"                               => `2: this zone needs a line such as "base -05:00"`
+  "zone A\nbase +1:00\nbase +2:00"         => "3: a second base needs a day, a time and a year"
+  "zone A\nbase +1:00\nzone A\nbase +1:00" => "3: there is already a zone called A"
+}
+
+test "a mistake in a rule is named" {
+  (rule, message) = each(
+    ("shift +1:00", `expected "zone", "base" or "save", but found "shift"`),
+    ("save 1:00", `expected a signed amount under a day, such as +01:00, but found "1:00"`),
+    ("save +1:00", `expected "on", but found the end of the line`),
+    ("save +1:00 on the last Sun in May", `expected a weekday such as Sunday, but found "Sun"`),
+    ("save +1:00 on Sunday on or near May 1", `expected "after" or "before", but found "near"`),
+    ("save +1:00 on May 32", `expected a day from 1 to 31, but found "32"`),
+    ("save +1:00 on May 1 at 24:01", `expected a time from 00:00 to 24:00, but found "24:01"`),
+    ("save +1:00 on May 1 at 2:00 EST", `expected "in YEAR" or "from YEAR", but found "EST"`),
+    ("save +1:00 on May 1 at 2:00 in 27", `expected a year of four digits, but found "27"`),
+    (
+      "save +1:00 on May 1 at 2:00 from 2027 to 2030",
+      `expected the end of the line, but found "to"`,
+    ),
+    ("save +1:00 on May 1 at 2:00 from 2027 through 2026", "2026 is before 2027"),
+    ("save +1:00 on April 31 at 2:00 in 2027", "there is no such date in 2027"),
+  )
+  expect refusal("zone A\nbase +00:00\n{rule}") == "3: {message}"
+}
