@@ -1,0 +1,51 @@
+const all_years = Years { first: 0, last: 9999 }
+const plain = "zone A\nbase +01:00\n"
+
+fn section(old_rules: Str, new_rules: Str, years: Years = all_years) -> List<Text> {
+  text = stretches_section(editions.read(old_rules), editions.read(new_rules), years)
+  text.lines().map(line => "{line}")
+}
+
+test "editions that are worded differently may still agree" {
+  expect section(plain, "zone A\nbase +01:00\nsave +00:00 on May 1 at 00:00 in 2027")
+    == ["The editions agree at every second."]
+}
+
+test "a different base makes one stretch of all time" {
+  expect section(plain, "zone A\nbase +01:30")[2..]
+    == ["A     the start of 0000  the end of 9999  +01:00  +01:30"]
+}
+
+test "a zone that one edition lacks is named" {
+  expect section(plain, "zone B\u{1b}\nbase +01:00")[1..] == [
+    "A is only in the old edition, so it wasn't compared.",
+    "B\u{fffd} is only in the new edition, so it wasn't compared.",
+  ]
+}
+
+test "stretches that reach into the listed years are whole, and the rest are counted" {
+  southern = """
+    {plain}
+    save +01:00 on October 1 at 00:00 utc from 2026 through 2030
+    save +00:00 on April 1 at 00:00 utc from 2027 through 2031
+    """
+  expect section(plain, southern, Years { first: 2028, last: 2028 })[2..] == [
+    "A     2027-10-01T00:00:00Z  2028-04-01T00:00:00Z  +01:00  +02:00",
+    "A     2028-10-01T00:00:00Z  2029-04-01T00:00:00Z  +01:00  +02:00",
+    "A has 1 more stretch before 2028.",
+    "A has 2 more stretches after 2028, from 2029-10-01T00:00:00Z.",
+  ]
+}
+
+test "stretches that only touch the listed years are counted" {
+  alternating = """
+    {plain}
+    save +01:00 on January 1 at 00:00 utc in 2027
+    save +00:00 on January 1 at 00:00 utc in 2028
+    save +01:00 on January 1 at 00:00 utc in 2029
+    """
+  expect section(plain, alternating, Years { first: 2028, last: 2028 })[1..] == [
+    "A has 1 more stretch before 2028.",
+    "A has 1 more stretch after 2028, from 2029-01-01T00:00:00Z.",
+  ]
+}
