@@ -1,26 +1,35 @@
-// zonediff OLD NEW
+// zonediff OLD NEW [APPOINTMENTS]
 //
 // Only this module reads or prints. The others take text and return text.
 import cli
 import io
 import system
 import time
+import ./appointment_report
+import ./appointments { Appointment }
+import ./calendar
 import ./editions { Edition }
 import ./problems { Problem }
 import ./zone_report { Years }
 
-// Compares two editions of time zone rules.
+// Compares two editions of time zone rules, and shows which appointments the new one moves.
 data Options {
   old_rules: cli.File,        // the old edition of the rules
   new_rules: cli.File,        // the new edition
+  appointments: cli.File?,    // a CSV file with the columns id, zone, pin and time
   first_year: time.Year = 0,  // the first year to list
   last_year: time.Year?,      // the last year to list, by default the one after those in the files
 } where first_year <= (last_year else first_year), "--from is after --through"
 
 Options is cli.Cli {
-  old_rules as "OLD", new_rules as "NEW", first_year as "--from YEAR", last_year as "--through YEAR"
+  old_rules as "OLD",
+  new_rules as "NEW",
+  appointments as "APPOINTMENTS",
+  first_year as "--from YEAR",
+  last_year as "--through YEAR"
 }
 
+const exit_affected: u8 = 1
 const exit_bad_input: u8 = 2
 const exit_lost_output: u8 = 3
 
@@ -40,29 +49,62 @@ fn read_edition(file: cli.File) -> Edition {
   editions.read(text) catch problem { fail bad_lines(file, [problem]) }
 }
 
-// By default, the list goes one year past the files, to show the pattern that then repeats.
-fn Options.listed_years(self, last_named_year: Int) -> Years {
-  last = @last_year else (last_named_year + 1).clamp(@first_year, 9999)
-  Years { first: @first_year, last }
-}
+// All that the files say.
+type Inputs { old_edition: Edition, new_edition: Edition, appointments: List<Appointment> }
 
-fn make_report(options: Options) -> Text {
+fn read_inputs(options: Options) -> Inputs {
   old_edition = read_edition(options.old_rules)
   new_edition = read_edition(options.new_rules)
-  years = options.listed_years(max(old_edition.last_named_year, new_edition.last_named_year))
-  zone_report.stretches_section(old_edition, new_edition, years)
+  file = options.appointments else return Inputs { old_edition, new_edition, appointments: [] }
+  text = read_text(file)
+  assessed = appointments.assess_all(text, old_edition, new_edition) catch bad {
+    fail bad_lines(file, bad.problems)
+  }
+
+  Inputs { old_edition, new_edition, appointments: assessed }
+}
+
+fn Inputs.last_named_year(self) -> Int {
+  var last: Int = max(@old_edition.last_named_year, @new_edition.last_named_year)
+  for appointment in @appointments {
+    last = max(last, calendar.year_of(match appointment.pin {
+      :wall(wall) => wall.seconds
+      :instant(instant) => instant
+    }))
+  }
+
+  last
+}
+
+// By default, the list goes one year past the files, to show the pattern that then repeats.
+fn listed_years(options: Options, inputs: Inputs) -> Years {
+  last = options.last_year else (inputs.last_named_year() + 1).clamp(options.first_year, 9999)
+  Years { first: options.first_year, last }
+}
+
+fn report(options: Options, inputs: Inputs) -> Text {
+  years = listed_years(options, inputs)
+  var sections: List<Text> = [
+    zone_report.stretches_section(inputs.old_edition, inputs.new_edition, years),
+  ]
+  if options.appointments is not none {
+    sections.push(appointment_report.section(inputs.appointments))
+  }
+
+  sections.join("\n")
 }
 
 fn main() -> u8 {
   options = cli.read<Options>("zonediff") catch e { return cli.report(e) }
-  report = make_report(options) catch bad {
+  inputs = read_inputs(options) catch bad {
     for message in bad.messages { Log.line("zonediff: {system.unquoted_line(message)}") }
     return exit_bad_input
   }
 
-  io.write_stdout(report) catch e {
+  io.write_stdout(report(options, inputs)) catch e {
     return io.report(exit_lost_output, "zonediff: the output is incomplete: {e}")
   }
 
-  0
+  is_affected = inputs.appointments.any(one => one.outcome.verdict is not :unchanged)
+  if is_affected { exit_affected } else { 0 }
 }

@@ -3,11 +3,13 @@ import server/scenarios { CommandResult, run_command, write_file }
 
 const old_rules: [u8] = embed "../examples/old.rules"
 const new_rules: [u8] = embed "../examples/new.rules"
+const example_appointments: [u8] = embed "../examples/appointments.csv"
 
 fn with_examples(scene: fn()) {
   scenarios.run(main, autostart: false, () => {
     write_file("old", old_rules)
     write_file("new", new_rules)
+    write_file("booked", example_appointments)
     scene()
   })
 }
@@ -55,5 +57,45 @@ test "rules that can't be read are refused, with the file and the line" with sce
     expect run_command("bad new") == refused(
       "bad:2: expected a signed amount under a day, such as +01:00, but found the end of the line"
     )
+  })
+}
+
+const example_verdicts = """
+  Appointments
+  id        zone              pin      time                  verdict          old                        new                                           note
+  dentist   America/New_York  wall     2028-03-20T09:00:00   shifted          2028-03-20T14:00:00Z       2028-03-20T13:00:00Z                          happens 1h earlier
+  webinar   America/New_York  instant  2028-03-20T14:00:00Z  shifted          2028-03-20T09:00:00-05:00  2028-03-20T10:00:00-04:00                     1h later on the clock
+  backup    America/New_York  wall     2028-03-12T02:30:00   now impossible   2028-03-12T07:30:00Z       none                                          the clock skips this time
+  handover  America/New_York  wall     2028-11-05T01:30:00   newly ambiguous  2028-11-05T06:30:00Z       2028-11-05T05:30:00Z or 2028-11-05T06:30:00Z  the clock repeats this time
+  picnic    America/New_York  wall     2028-07-04T12:00:00   unchanged        2028-07-04T16:00:00Z       2028-07-04T16:00:00Z
+  standup   Asia/Tokyo        instant  2028-03-20T00:00:00Z  unchanged        2028-03-20T09:00:00+09:00  2028-03-20T09:00:00+09:00
+  6 appointments: 2 unchanged, 2 shifted, 1 newly ambiguous, 1 now impossible
+
+  """
+
+test "the example's whole report" with scenarios {
+  with_examples(() => {
+    expect run_command("old new booked")
+      == CommandResult { exit_code: 1, stdout: "{example_stretches}\n{example_verdicts}" }
+  })
+}
+
+test "the exit code is 0 if every appointment is unchanged" with scenarios {
+  with_examples(() => { expect run_command("old old booked").exit_code == 0 })
+}
+
+test "a late appointment extends the list, and no verdict depends on the list" with scenarios {
+  with_examples(() => {
+    write_file("late", "id,zone,pin,time\na,America/New_York,wall,2100-03-14 02:00\n")
+    expect run_command("old new late").stdout.contains("2100-03-14T07:00:00Z  2100-04-04T07:00:00Z")
+    expect run_command("old new late --through 2000").stdout.contains("1 now impossible")
+  })
+}
+
+test "bad rows are all named, and nothing else is printed" with scenarios {
+  with_examples(() => {
+    write_file("bad", "id,zone,pin,time\n,,,x\na,Mars,wall,2028-01-01 00:00\n")
+    expect run_command("old new bad")
+      == refused("bad:2: the id is blank\nzonediff: bad:3: the old edition has no zone \"Mars\"")
   })
 }
