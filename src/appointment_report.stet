@@ -1,4 +1,5 @@
 // Writes the part of the report that's about appointments.
+import csv
 import unicode
 import ./appointments { Appointment }
 import ./calendar { instant_text, local_text }
@@ -80,4 +81,12 @@ pub fn section(appointments: [Appointment]) -> Text {
   var rows: List<List<Text>> = [header]
   for appointment in appointments { rows.push(row(appointment)) }
   "Appointments\n{unicode.format_table(rows, [])}{summary(appointments)}\n"
+}
+
+// Ids are written exactly as they came, so that a program can match them to its records.
+pub fn as_csv(appointments: [Appointment]) -> Text {
+  var writer = csv.Writer.for_programs(',', line_ending: :lf)
+  writer.write_row(header)
+  for appointment in appointments { writer.write_row(row(appointment)) }
+  writer.take_text()
 }

@@ -19,7 +19,10 @@ data Options {
   appointments: cli.File?,    // a CSV file with the columns id, zone, pin and time
   first_year: time.Year = 0,  // the first year to list
   last_year: time.Year?,      // the last year to list, by default the one after those in the files
-} where first_year <= (last_year else first_year), "--from is after --through"
+  csv: Bool,                  // print only the appointments, as CSV
+}
+  where first_year <= (last_year else first_year), "--from is after --through",
+    not csv or appointments is not none, "--csv needs APPOINTMENTS"
 
 Options is cli.Cli {
   old_rules as "OLD",
@@ -83,6 +86,7 @@ fn listed_years(options: Options, inputs: Inputs) -> Years {
 }
 
 fn report(options: Options, inputs: Inputs) -> Text {
+  if options.csv { return appointment_report.as_csv(inputs.appointments) }
   years = listed_years(options, inputs)
   var sections: List<Text> = [
     zone_report.stretches_section(inputs.old_edition, inputs.new_edition, years),

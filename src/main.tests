@@ -99,3 +99,16 @@ test "bad rows are all named, and nothing else is printed" with scenarios {
       == refused("bad:2: the id is blank\nzonediff: bad:3: the old edition has no zone \"Mars\"")
   })
 }
+
+test "--csv prints only the appointments, with their ids intact" with scenarios {
+  with_examples(() => {
+    write_file("one", "id,zone,pin,time\n\"Ann, 007\",America/New_York,wall,2028-03-12 02:00\n")
+    expected = """
+      id,zone,pin,time,verdict,old,new,note
+      "Ann, 007",America/New_York,wall,2028-03-12T02:00:00,now impossible,2028-03-12T07:00:00Z,none,the clock skips this time
+
+      """
+    expect run_command("old new one --csv") == CommandResult { exit_code: 1, stdout: expected }
+    expect run_command("old new --csv") == refused("--csv needs APPOINTMENTS (see --help)")
+  })
+}
