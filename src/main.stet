@@ -19,10 +19,12 @@ data Options {
   appointments: cli.File?,    // a CSV file with the columns id, zone, pin and time
   first_year: time.Year = 0,  // the first year to list
   last_year: time.Year?,      // the last year to list, by default the one after those in the files
+  tables: Bool,               // also list both transition tables
   csv: Bool,                  // print only the appointments, as CSV
 }
   where first_year <= (last_year else first_year), "--from is after --through",
-    not csv or appointments is not none, "--csv needs APPOINTMENTS"
+    not csv or appointments is not none, "--csv needs APPOINTMENTS",
+    not (csv and tables), "--csv can't be used with --tables"
 
 Options is cli.Cli {
   old_rules as "OLD",
@@ -88,9 +90,13 @@ fn listed_years(options: Options, inputs: Inputs) -> Years {
 fn report(options: Options, inputs: Inputs) -> Text {
   if options.csv { return appointment_report.as_csv(inputs.appointments) }
   years = listed_years(options, inputs)
-  var sections: List<Text> = [
-    zone_report.stretches_section(inputs.old_edition, inputs.new_edition, years),
-  ]
+  var sections = List<Text>()
+  if options.tables {
+    sections.push(zone_report.tables_section("old", inputs.old_edition, years))
+    sections.push(zone_report.tables_section("new", inputs.new_edition, years))
+  }
+
+  sections.push(zone_report.stretches_section(inputs.old_edition, inputs.new_edition, years))
   if options.appointments is not none {
     sections.push(appointment_report.section(inputs.appointments))
   }

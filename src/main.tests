@@ -112,3 +112,14 @@ test "--csv prints only the appointments, with their ids intact" with scenarios 
     expect run_command("old new --csv") == refused("--csv needs APPOINTMENTS (see --help)")
   })
 }
+
+test "--tables puts both tables before the stretches" with scenarios {
+  with_examples(() => {
+    sections = run_command("old new --tables").stdout.split_text("\n\n").list()
+    expect sections.size == 3 and sections[2] == example_stretches
+    expect sections[0].contains("2028-04-02T07:00:00Z  -04:00")
+    expect sections[1].contains("2028-03-12T07:00:00Z  -04:00")
+    expect run_command("old new booked --tables --csv")
+      == refused("--csv can't be used with --tables (see --help)")
+  })
+}

@@ -2,7 +2,7 @@
 import printf
 import time
 import unicode
-import ./calendar { Instant, instant_text, offset_text, start_of_year }
+import ./calendar { Instant, WallTime, instant_text, offset_text, start_of_year }
 import ./editions { Edition }
 import ./stretches { Stretch }
 
@@ -12,6 +12,9 @@ const end_of_compared = start_of_year(10_000)
 
 // The years to list, in UTC. They only choose what's printed, and never affect what's compared.
 pub data Years { first: time.Year, last: time.Year } where first <= last
+
+fn Years.start(self) -> Instant { start_of_year(@first) }
+fn Years.end(self) -> Instant { start_of_year(@last + 1) }
 
 fn edge_text(instant: Instant) -> Text {
   if instant == first_compared { return "the start of 0000" }
@@ -31,8 +34,6 @@ fn stretch_row(zone: Str, stretch: Stretch) -> List<Text> {
 
 // A stretch that's partly in the listed years is listed whole, and those outside them are counted.
 pub fn stretches_section(old_edition: Edition, new_edition: Edition, years: Years) -> Text {
-  listed_start = start_of_year(years.first)
-  listed_end = start_of_year(years.last + 1)
   var rows: List<List<Text>> = [["zone", "from", "until", "old", "new"]], remarks = List<Text>()
   for zone, old_table in old_edition.zones {
     new_table = new_edition.zones.get(zone) else {
@@ -41,8 +42,8 @@ pub fn stretches_section(old_edition: Edition, new_edition: Edition, years: Year
     }
 
     found = stretches.between(old_table, new_table, first_compared, end_of_compared)
-    earlier_count = found.partition_point(stretch => stretch.end <= listed_start)
-    first_later = found.partition_point(stretch => stretch.start < listed_end)
+    earlier_count = found.partition_point(stretch => stretch.end <= years.start())
+    first_later = found.partition_point(stretch => stretch.start < years.end())
     for stretch in found[earlier_count..first_later] { rows.push(stretch_row(zone, stretch)) }
 
     if earlier_count > 0 {
@@ -67,4 +68,29 @@ pub fn stretches_section(old_edition: Edition, new_edition: Edition, years: Year
   if rows.size > 1 { section.add(unicode.format_table(rows, [])) }
   for remark in remarks { section.add("{printf.replace_control_chars(remark)}\n") }
   section
+}
+
+// Lists each zone's offset as the years begin, and then its transitions in those years.
+pub fn tables_section(name: Str, edition: Edition, years: Years) -> Text {
+  start = years.start()
+  end = years.end()
+  var rows: List<List<Text>> = [["zone", "from", "offset", "clock before", "clock after"]]
+  for zone, timeline in edition.zones {
+    var offset = timeline.at_instant(start - 1).offset
+    rows.push([zone, "at first", offset_text(offset)])
+    for transition in timeline.transitions {
+      at = transition.at
+      if not start <= at < end { continue }
+      rows.push([
+        zone,
+        instant_text(at),
+        offset_text(transition.offset),
+        WallTime { seconds: at + offset }.text(),
+        WallTime { seconds: at + transition.offset }.text(),
+      ])
+      offset = transition.offset
+    }
+  }
+
+  "Transitions in the {name} edition, through {years.last}\n{unicode.format_table(rows, [])}"
 }

@@ -49,3 +49,18 @@ test "stretches that only touch the listed years are counted" {
     "A has 1 more stretch after 2028, from 2029-01-01T00:00:00Z.",
   ]
 }
+
+test "a table starts from the offset that the listed years inherit" {
+  edition = editions.read("""
+    {plain}
+    save +01:00 on October 1 at 02:00 from 2020
+    save +00:00 on April 1 at 03:00 from 2020
+    """)
+  expect tables_section("old", edition, Years { first: 2028, last: 2028 }).lines() == [
+    "Transitions in the old edition, through 2028",
+    "zone  from                  offset  clock before         clock after",
+    "A     at first              +02:00",
+    "A     2028-04-01T01:00:00Z  +01:00  2028-04-01T03:00:00  2028-04-01T02:00:00",
+    "A     2028-10-01T01:00:00Z  +02:00  2028-10-01T02:00:00  2028-10-01T03:00:00",
+  ]
+}
