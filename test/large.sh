@@ -1,0 +1,38 @@
+#!/bin/sh
+# Runs more than a large team would have: 600 zones that all change, and 200,000 appointments.
+set -eu
+
+write_rules() {
+  awk -v spring="$1" 'BEGIN {
+    for (zone = 0; zone < 600; zone++) {
+      print "zone Z" zone "\nbase -05:00"
+      print "save +01:00 on the " spring " at 02:00 from 2020"
+      print "save +00:00 on the last Sunday in October at 02:00 from 2020"
+    }
+  }'
+}
+
+write_rules "first Sunday in April" > old
+write_rules "second Sunday in March" > new
+
+# The new gap is on March 12, 2028, and the editions agree again on April 2.
+awk 'BEGIN {
+  print "id,zone,pin,time"
+  split("03-11 03-12 03-13 04-03", days, " ")
+  for (row = 0; row < 200000; row++) print row ",Z" row % 600 ",wall,2028-" days[row % 4 + 1] " 02:30"
+}' > booked
+
+code=0
+"$PROGRAM" old new booked > out || code=$?
+test "$code" = 1
+test "$(tail -n 1 out)" = \
+  "200,000 appointments: 100,000 unchanged, 50,000 shifted, 0 newly ambiguous, 50,000 now impossible"
+test "$(grep -c 'has 7,970 more stretches after 2029' out)" = 600
+
+# However many rows are bad, each is named.
+sed 's/,wall,/,floating,/' booked > bad
+code=0
+"$PROGRAM" old new bad > out 2> err || code=$?
+test "$code" = 2
+test ! -s out
+test "$(grep -c 'expected the pin' err)" = 200000
