@@ -20,3 +20,22 @@
 5. If I'm told that an appointment is unchanged, neither its instant nor its local time has moved.
 6. Every appointment is reported once, or else the run is refused and I'm told which row is wrong.
 7. The clocks change on the day and at the time that the rules say.
+
+## Other rules that a user would notice
+- A stretch ends wherever either offset changes, so two stretches may touch.
+- A stretch that's partly in the listed years is listed whole.
+- A zone that only one edition has is named and not compared. An appointment in it is a bad row.
+- Zone names are single words, and are matched exactly. Keywords, pins and column names may be in
+  either case.
+- The order of a zone's lines doesn't matter. Changes that are due at one moment make one
+  transition, and are refused if they set the same part to different amounts.
+- A change is made the first time that its clock ticks to its time. It's refused if another change
+  makes that clock jump to the time or past it.
+- A rule is refused if one of its years lacks its date, as with February 29. So is a rule file with
+  no zones, or with two of one name. Only the first mistake in the rules is named.
+- Every bad appointment row is named, up to the first mistake in the CSV itself.
+- Appointments are reported in the file's order. Ids can't be blank, but may repeat. A row with only
+  blank cells is skipped.
+- An appointment's time may have seconds, and after them `.000`. Any other fraction, 24:00 and a leap
+  second are refused, and not rounded. A wall time can't have an offset.
+- An instant is never ambiguous or impossible, even if its new local time is one that's repeated.
