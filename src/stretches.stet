@@ -37,6 +37,8 @@ pub fn between(
   while start < limit {
     invariant first <= start
     invariant every stretch in found { first <= stretch.start < stretch.end <= min(start, limit) }
+
+    // Every second before `start` is settled.
     invariant every instant in first..start {
       (any stretch in found { stretch.covers(instant) })
         == (old_table.offset_at(instant) != new_table.offset_at(instant))

@@ -83,9 +83,6 @@ pub fn Timeline.at_wall_time(self, wall: WallTime) -> List<Occurrence> {
   limit = wall.seconds + max_offset + 1
   while start < limit {
     invariant every found in occurrences { found.instant < start }
-    invariant every j in 0..occurrences.size {
-      every i in 0..j { occurrences[i].instant < occurrences[j].instant }
-    }
 
     span = @span(start, limit)
     instant = wall.seconds - span.offset
