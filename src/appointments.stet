@@ -1,8 +1,8 @@
 // Reads the appointments from CSV, and assesses each under both editions.
-import csv
 import ./calendar
 import ./editions { Edition }
 import ./problems { Problem }
+import ./sheets { Row }
 import ./verdicts { Outcome, Pin }
 
 pub data Appointment { id: Text, zone: Text, pin: Pin, outcome: Outcome }
@@ -10,23 +10,46 @@ pub data Appointment { id: Text, zone: Text, pin: Pin, outcome: Outcome }
 // A report that left rows out could pass for a whole one, so one bad row refuses the file.
 pub data BadRows { problems: List<Problem> }
 
-const columns: List<Text> = ["id", "zone", "pin", "time"]
-
-fn problem_at(reader: csv.Reader, message: Str) -> Problem {
-  Problem { line: reader.line, message }
+// The pin that a row states, if its time is written as that kind of pin needs.
+spec fn stated_pin(row: Row) -> Pin? {
+  if row.pin.trim().equals_no_case_ascii("wall") {
+    Pin.wall(try calendar.parse_wall_time(row.time.trim()))
+  } else if row.pin.trim().equals_no_case_ascii("instant") {
+    Pin.instant(try calendar.parse_instant(row.time.trim()))
+  } else {
+    none
+  }
 }
 
-fn cell(reader: csv.Reader, column: Str) -> Str {
-  reader.get(column) else panic("the header was checked")
+spec fn is_good(row: Row, old_edition: Edition, new_edition: Edition) -> Bool {
+  not row.id.is_blank()
+    and stated_pin(row) is not none
+    and old_edition.zones.has(row.zone.trim())
+    and new_edition.zones.has(row.zone.trim())
 }
+
+// True if the appointment is this row's, and was assessed under its own zone's two tables.
+spec fn Appointment.is_from(self, row: Row, old_edition: Edition, new_edition: Edition) -> Bool {
+  @id == row.id
+    and @zone == row.zone.trim()
+    and stated_pin(row) == @pin
+    and old_edition.zones.get(@zone) is some(old_table)
+    and new_edition.zones.get(@zone) is some(new_table)
+    and @outcome == verdicts.assess(@pin, old_table, new_table)
+}
+
+fn problem_at(row: Row, message: Str) -> Problem { Problem { line: row.line, message } }
 
 // The pin is never guessed from how the time is written, and the two have to match.
-fn read_pin(reader: csv.Reader) -> Pin {
-  kind = cell(reader, "pin").trim()
-  time = cell(reader, "time").trim()
+fn read_pin(row: Row) -> Pin {
+  claim if succeeds { stated_pin(row) == result } else { stated_pin(row) is none }
+  claim if fails problem { problem.line == row.line }
+
+  kind = row.pin.trim()
+  time = row.time.trim()
   if kind.equals_no_case_ascii("wall") {
     wall = calendar.parse_wall_time(time) else fail problem_at(
-      reader,
+      row,
       "expected a wall time such as 2028-03-12 09:30, with no offset, but found \"{time}\"",
     )
     return :wall(wall)
@@ -34,52 +57,74 @@ fn read_pin(reader: csv.Reader) -> Pin {
 
   if kind.equals_no_case_ascii("instant") {
     instant = calendar.parse_instant(time) else fail problem_at(
-      reader,
+      row,
       "expected an instant such as 2028-03-12T14:30Z or 2028-03-12T09:30-05:00, but found \"{time}\"",
     )
     return :instant(instant)
   }
 
-  fail problem_at(reader, "expected the pin \"wall\" or \"instant\", but found \"{kind}\"")
+  fail problem_at(row, "expected the pin \"wall\" or \"instant\", but found \"{kind}\"")
 }
 
-fn assess_row(reader: csv.Reader, old_edition: Edition, new_edition: Edition) -> Appointment {
-  id = cell(reader, "id")
-  if id.is_blank() { fail problem_at(reader, "the id is blank") }
-  pin = read_pin(reader)
-  zone = cell(reader, "zone").trim()
-  old_table = old_edition.zones.get(zone)
-    else fail problem_at(reader, "the old edition has no zone \"{zone}\"")
-  new_table = new_edition.zones.get(zone)
-    else fail problem_at(reader, "the new edition has no zone \"{zone}\"")
+fn assess_row(row: Row, old_edition: Edition, new_edition: Edition) -> Appointment {
+  claim succeeds == is_good(row, old_edition, new_edition)
+  claim if succeeds { result.is_from(row, old_edition, new_edition) }
+  claim if fails problem { problem.line == row.line }
+
+  id = row.id
+  if id.is_blank() { fail problem_at(row, "the id is blank") }
+  pin = read_pin(row)
+  zone = row.zone.trim()
+  old_table =
+    old_edition.zones.get(zone) else fail problem_at(row, "the old edition has no zone \"{zone}\"")
+  new_table =
+    new_edition.zones.get(zone) else fail problem_at(row, "the new edition has no zone \"{zone}\"")
   Appointment { id, zone, pin, outcome: verdicts.assess(pin, old_table, new_table) }
 }
 
 // Returns the appointments in the file's order, or fails with every bad row. Nothing is read past
 // a mistake in the CSV itself, such as a stray quote.
 pub fn assess_all(text: Str, old_edition: Edition, new_edition: Edition) -> List<Appointment> {
-  var appointments = List<Appointment>(), problems = List<Problem>()
-  {
-    var reader = csv.named_reader(text, ',')
-    reader.rename_columns(name => name.trim().lower_ascii())
-    if columns.first_where(column => not reader.names.has(column)) is some(missing) {
-      fail BadRows { problems: [problem_at(reader, "the header has no column \"{missing}\"")] }
-    }
+  spec file = sheets.read(text)
+  spec bad_rows = file.rows.filter(row => not is_good(row, old_edition, new_edition))
+  claim succeeds == (file.mistake is none and bad_rows.is_empty())
 
-    while reader.next() {
-      // Spreadsheets leave rows of nothing but commas.
-      if reader.row.all(value => value.is_blank()) { continue }
-      appointment = assess_row(reader, old_edition, new_edition) catch problem {
-        problems.push(problem)
-        continue
-      }
-
-      appointments.push(appointment)
-    }
-  } catch csv.ParseError(error) {
-    problems.push(Problem { line: error.line, message: "{error.kind.message()}" })
+  // Every row of the file is one appointment.
+  claim if succeeds {
+    sheets.has_every_row(file.rows, text)
+      and result.size == file.rows.size
+      and every i, row in file.rows { result[i].is_from(row, old_edition, new_edition) }
   }
 
+  // A refusal names each bad row and no good one, and then any mistake in the CSV.
+  claim if fails refusal {
+    refusal.problems.map(problem => problem.line)
+      == bad_rows.map(row => row.line)
+        + if file.mistake is some(mistake) { [mistake.line] } else { [] }
+  }
+
+  sheet = sheets.read(text)
+  var appointments = List<Appointment>(), problems = List<Problem>()
+  for done, row in sheet.rows {
+    invariant problems.map(problem => problem.line)
+      == sheet.rows[..done]
+        .filter(one => not is_good(one, old_edition, new_edition))
+        .map(one => one.line)
+    invariant if problems.is_empty() {
+      appointments.size == done and every i in 0..done {
+        appointments[i].is_from(sheet.rows[i], old_edition, new_edition)
+      }
+    }
+
+    appointment = assess_row(row, old_edition, new_edition) catch problem {
+      problems.push(problem)
+      continue
+    }
+
+    appointments.push(appointment)
+  }
+
+  if sheet.mistake is some(mistake) { problems.push(mistake) }
   if not problems.is_empty() { fail BadRows { problems } }
   appointments
 }

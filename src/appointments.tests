@@ -1,3 +1,4 @@
+import csv
 import ./calendar { WallTime }
 
 fn read(text: Str) -> List<Appointment> {
@@ -65,4 +66,32 @@ test "every bad row is named" {
       `9: expected an instant such as 2028-03-12T14:30Z or 2028-03-12T09:30-05:00, but found "2028-01-01 10:00"`,
       "10: {csv.ErrorKind.wrong_cell_count.message()}",
     ]
+}
+
+test "a row with some blank cells is named, and one with only blank cells is skipped" {
+  blank = each("", " ")
+  id = each("a", blank)
+  zone = each("A", blank)
+  pin = each("wall", "instant", blank)
+  time = each(if pin == "instant" { "2028-01-01T10:00Z" } else { "2028-01-01 10:00" }, blank)
+  other = each("Ann", blank)
+  text = "id,zone,pin,time,who\n{id},{zone},{pin},{time},{other}\n"
+  if [id, zone, pin, time].all(value => value != blank) {
+    expect read(text).size == 1
+  } else if [id, zone, pin, time, other].all(value => value == blank) {
+    expect read(text).is_empty()
+  } else {
+    expect refusals(text) is [only] and only.starts_with("2: ")
+  }
+}
+
+test "a bad row's line counts blank lines, skipped rows and line breaks inside cells" {
+  text = "\nid,zone,pin,time\n\n,,,\n\"a\nb\",A,wall,2028-01-01 10:00\n\"c\nd\",B,wall,2028-01-01 10:00\n"
+  expect refusals(text) == [`7: the old edition has no zone "B"`]
+}
+
+test "a mistake in the CSV refuses the good rows before it too" {
+  row = "a,A,wall,2028-01-01 10:00\n"
+  expect refusals("id,zone,pin,time\n{row}\"{row}{row}")
+    == ["3: {csv.ErrorKind.unclosed_quote.message()}"]
 }
