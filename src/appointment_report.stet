@@ -6,16 +6,38 @@ import ./calendar { instant_text, local_text }
 import ./timeline { Occurrence }
 import ./verdicts { Outcome, Pin, Verdict }
 
-// Writes the side of an appointment that can move: a wall pin's instants, or an instant pin's local
-// time. An impossible time gets nothing that could be taken for a suggestion.
-fn moving_side(pin: Pin, occurrences: [Occurrence]) -> Text {
-  if occurrences.is_empty() { return "none" }
-  texts = occurrences.map(one => match pin {
+// Writes the side of an appointment that can move: a wall pin's instant, or an instant pin's local
+// time.
+fn reading(pin: Pin, one: Occurrence) -> Text {
+  claim if pin is :wall(_) { result == instant_text(one.instant) }
+  claim if pin is :instant(_) { result == local_text(one.instant, one.offset) }
+
+  match pin {
     :wall(_) => instant_text(one.instant)
     :instant(_) => local_text(one.instant, one.offset)
-  })
+  }
+}
 
-  texts.join(" or ")
+proof fn joined_has_each(parts: [Text], separator: [u8]) {
+  claim every part in parts { parts.join(separator).contains(part) }
+}
+
+// An impossible time gets nothing that could be taken for a suggestion, and an ambiguous one gets
+// all of its readings.
+fn moving_side(pin: Pin, occurrences: [Occurrence]) -> Text {
+  claim if occurrences.is_empty() {
+    result == "none"
+  } else {
+    result == occurrences.map(one => reading(pin, one)).join(" or ")
+  }
+
+  // Nobody picks one reading for me, however many there are.
+  claim every one in occurrences { result.contains(reading(pin, one)) }
+
+  if occurrences.is_empty() { return "none" }
+  readings = occurrences.map(one => reading(pin, one))
+  proof joined_has_each(readings, " or ")
+  readings.join(" or ")
 }
 
 // Writes a move as in "1h30m later".
@@ -47,6 +69,17 @@ fn note(pin: Pin, outcome: Outcome) -> Text {
 }
 
 fn row(appointment: Appointment) -> List<Text> {
+  claim result.size == header.size
+  claim result[0] == appointment.id and result[1] == appointment.zone
+  claim match appointment.pin {
+    :wall(wall) => result[2] == "wall" and result[3] == wall.text()
+    :instant(instant) => result[2] == "instant" and result[3] == instant_text(instant)
+  }
+
+  claim result[4] == appointment.outcome.verdict.label
+  claim result[5] == moving_side(appointment.pin, appointment.outcome.before)
+  claim result[6] == moving_side(appointment.pin, appointment.outcome.after)
+
   pin = appointment.pin
   outcome = appointment.outcome
   (kind, time) = match pin {
@@ -77,16 +110,48 @@ fn summary(appointments: [Appointment]) -> Text {
   "{appointments.size.with_noun("appointment", "appointments")}: {counts.join(", ")}"
 }
 
-pub fn section(appointments: [Appointment]) -> Text {
+fn table_rows(appointments: [Appointment]) -> List<List<Text>> {
+  claim result.size == appointments.size + 1 and result[0] == header
+  claim every i, appointment in appointments { result[i + 1] == row(appointment) }
+
   var rows: List<List<Text>> = [header]
   for appointment in appointments { rows.push(row(appointment)) }
-  "Appointments\n{unicode.format_table(rows, [])}{summary(appointments)}\n"
+  rows
+}
+
+pub fn section(appointments: [Appointment]) -> Text {
+  claim result.contains(unicode.format_table(table_rows(appointments), []))
+
+  "Appointments\n{unicode.format_table(table_rows(appointments), [])}{summary(appointments)}\n"
 }
 
 // Ids are written exactly as they came, so that a program can match them to its records.
 pub fn as_csv(appointments: [Appointment]) -> Text {
+  // A program that reads the CSV finds the header, and then each appointment's row once.
+  spec table = csv.table_of(result, ',')
+  claim table.size == appointments.size + 1 and table[0] == header
+  claim every i, appointment in appointments { table[i + 1] == row(appointment) }
+
   var writer = csv.Writer.for_programs(',', line_ending: :lf)
+  spec var written: List<List<Text>> = [header]
   writer.write_row(header)
-  for appointment in appointments { writer.write_row(row(appointment)) }
+  proof csv.written_table_grows(writer.pending_text(), "", written, 0, writer)
+  for done, appointment in appointments {
+    invariant not writer.escapes_formulas()
+      and writer.separator_byte() == ','
+      and writer.is_between_rows()
+    invariant written.size == done + 1 and written[0] == header
+    invariant every i in 0..done { written[i + 1] == row(appointments[i]) }
+    invariant every cells in written { cells.size == 8 }
+    invariant csv.is_written_table(writer.pending_text(), written, ',', false)
+
+    spec before = writer.pending_text()
+    cells = row(appointment)
+    writer.write_row(cells)
+    spec written = written + [cells]
+    proof csv.written_table_grows(writer.pending_text(), before, written, done + 1, writer)
+  }
+
+  proof csv.written_table_reads_back(writer.pending_text(), written, ',', false)
   writer.take_text()
 }

@@ -23,3 +23,31 @@ test wall_cells {
   [0, 60], [0]     => "00:00:00Z or 00:01:00Z|00:00:00Z|was ambiguous"
   [0, 60], [0, 60] => "00:00:00Z or 00:01:00Z|00:00:00Z or 00:01:00Z|still ambiguous"
 }
+
+test "a time that happens three or four times is written with all of its instants" {
+  expect wall_cells([0, 60, 120], [0, 60, 120, 180]).split('|').list() == [
+    "00:00:00Z or 00:01:00Z or 00:02:00Z",
+    "00:00:00Z or 00:01:00Z or 00:02:00Z or 00:03:00Z",
+    "still ambiguous",
+  ]
+  expect wall_cells([0], [0, 60, 120])
+    == "00:00:00Z|00:00:00Z or 00:01:00Z or 00:02:00Z|the clock repeats this time"
+  expect wall_cells([0, 60, 120], [])
+    == "00:00:00Z or 00:01:00Z or 00:02:00Z|none|the clock skips this time"
+}
+
+test "the summary counts each verdict under its own name" {
+  var appointments = List<Appointment>()
+  for (verdict, count) in [
+    (Verdict.unchanged, 4),
+    (:shifted, 3),
+    (:newly_ambiguous, 2),
+    (:now_impossible, 1),
+  ] {
+    outcome = Outcome { verdict, before: [], after: [] }
+    appointments.grow_by(count, Appointment { id: "a", zone: "A", pin: :instant(0), outcome })
+  }
+
+  expect summary(appointments)
+    == "10 appointments: 4 unchanged, 3 shifted, 2 newly ambiguous, 1 now impossible"
+}
