@@ -21,29 +21,86 @@ pub type Instant = Int
 // What a clock on the wall shows, as seconds since it showed 1970-01-01 00:00.
 pub data WallTime { seconds: Int }
 
+pub spec fn is_date(year: Int, month: Int, day: Int) -> Bool {
+  1 <= month <= 12 and 1 <= day <= time.month_length(year, month)
+}
+
+// The leap years from the year 1 up to but not including `year`.
+spec fn leap_years_before(year: Int) -> Int {
+  (year - 1).floor_div(4) - (year - 1).floor_div(100) + (year - 1).floor_div(400)
+}
+
+spec fn days_before_month(year: Int, month: Int) -> Int {
+  in_common_year = [0, 31, 59, 90, 120, 151, 181, 212, 243, 273, 304, 334].get(month - 1) else 0
+  in_common_year + Int(month > 2 and time.is_leap_year(year))
+}
+
+pub spec fn days_since_1970(year: Int, month: Int, day: Int) -> Int {
+  leap_days = leap_years_before(year) - leap_years_before(1970)
+  365 * (year - 1970) + leap_days + days_before_month(year, month) + day - 1
+}
+
+// That formula counts as a person would: from 0, and up by one across the end of a month or a year.
+pub proof fn days_are_counted_in_order(year: Int, month: time.Month) {
+  spec last_day = days_since_1970(year, month, time.month_length(year, month))
+  claim days_since_1970(1970, 1, 1) == 0
+  claim if month < 12 { days_since_1970(year, month + 1, 1) == last_day + 1 }
+  claim if month == 12 { days_since_1970(year + 1, 1, 1) == last_day + 1 }
+}
+
 // The Gregorian calendar repeats every 400 years, weekdays included. That lets these functions go
 // just past the years 0 to 9999 that std has, as a time near either end does in another zone.
 const years_per_cycle = 400
 const days_per_cycle = 146_097
 
+proof fn repeats_each_cycle(year: Int, month: Int, day: Int, cycles: Int) {
+  spec later = year + cycles * years_per_cycle
+  claim time.is_leap_year(later) == time.is_leap_year(year)
+  claim days_since_1970(later, month, day)
+    == days_since_1970(year, month, day) + cycles * days_per_cycle
+}
+
+proof fn agrees_with_std(date: time.Date) {
+  claim time.epoch_day(date) == days_since_1970(date.year, date.month, date.day)
+}
+
 // Returns the number of days since 1970-01-01, or none if there's no such date.
 pub fn day_number(year: Int, month: Int, day: Int) -> Int? {
+  claim (result is not none) == is_date(year, month, day)
+  claim if result is some(number) { number == days_since_1970(year, month, day) }
+
   date = try time.Date.of(year.floor_mod(years_per_cycle), month, day)
+  proof agrees_with_std(date)
+  proof repeats_each_cycle(date.year, month, day, year.floor_div(years_per_cycle))
   date.day_number() + year.floor_div(years_per_cycle) * days_per_cycle
 }
 
 pub fn start_of_year(year: Int) -> Instant {
+  claim result == days_since_1970(year, 1, 1) * seconds_per_day
+
   (day_number(year, 1, 1) else panic("every year has a January 1")) * seconds_per_day
 }
 
 // Returns the year, the month and the day.
 fn date_of(seconds: Int) -> (Int, Int, Int) {
+  claim is_date(result.0, result.1, result.2)
+  claim days_since_1970(result.0, result.1, result.2) == seconds.floor_div(seconds_per_day)
+
   days = seconds.floor_div(seconds_per_day)
   date = time.Date.from_day_number(days.floor_mod(days_per_cycle))
+  proof time.date_round_trip_from_day(days.floor_mod(days_per_cycle))
+  proof agrees_with_std(date)
+  proof repeats_each_cycle(date.year, date.month, date.day, days.floor_div(days_per_cycle))
   (date.year + days.floor_div(days_per_cycle) * years_per_cycle, date.month, date.day)
 }
 
-pub fn year_of(seconds: Int) -> Int { date_of(seconds).0 }
+pub fn year_of(seconds: Int) -> Int {
+  claim days_since_1970(result, 1, 1)
+    <= seconds.floor_div(seconds_per_day)
+    < days_since_1970(result + 1, 1, 1)
+
+  date_of(seconds).0
+}
 
 fn parse_sixtieths(text: Str) -> Int? {
   number = try text.parse_digits(10)
