@@ -1,4 +1,6 @@
 // Turns a zone's base offset and yearly changes into a transition table.
+part rule_meaning, proofs/compiler
+
 import time
 import ./calendar { Amount, Instant, Offset, TimeOfDay, seconds_per_day }
 import ./days { YearlyDay }
@@ -30,11 +32,13 @@ pub data ZoneRules { base: Amount, rules: List<Rule> }
 const last_compiled_year = 10_000
 
 // One year's use of a rule. `reading` is what the rule's clock shows as it's due.
-type Change { reading: Int, line: Int, part: Part, amount: Amount }
+type Change { reference: Reference, reading: Int, line: Int, part: Part, amount: Amount }
 
 type Clocks { base: Amount, save: Amount }
 
 fn Clocks.offset(self, reference: Reference) -> Offset {
+  claim result == @ahead_by(reference)
+
   match reference {
     :wall => @base + @save
     :standard => @base
@@ -45,16 +49,45 @@ fn Clocks.offset(self, reference: Reference) -> Offset {
 // The changes still to come on one clock, with the next one last. Changes on different clocks
 // can't be sorted in advance, since their order depends on the offset at the time.
 type Pending { reference: Reference, changes: List<Change> }
+  claim every change in @changes { change.reference == @reference }
+  claim every j in 0..@changes.size {
+    every i in 0..j { @changes[i].reading >= @changes[j].reading }
+  }
 
 fn Pending.new(rules: [Rule], reference: Reference) -> Pending {
+  claim succeeds == every rule in rules { rule.reference != reference or rule.has_all_its_days() }
+  claim if succeeds {
+    every change: Change {
+      result.changes.has(change) == (change.reference == reference and is_called_for(change, rules))
+    }
+  }
+
   var changes = List<Change>()
-  for rule in rules {
+  for done, rule in rules {
+    invariant every change: Change {
+      changes.has(change)
+        == (change.reference == reference and is_called_for(change, rules[..done]))
+    }
+
     if rule.reference != reference { continue }
     for year in rule.first_year..=(rule.last_year else last_compiled_year) {
+      invariant every change: Change {
+        changes.has(change)
+          == (change.reference == reference
+            and (is_called_for(change, rules[..done])
+              or any earlier in rule.first_year..year { rule.calls_for(earlier, change) }))
+      }
+
       day = rule.day.in_year(year)
         else fail Problem { line: rule.line, message: "there is no such date in {year}" }
       reading = day * seconds_per_day + rule.time_of_day
-      changes.push(Change { reading, line: rule.line, part: rule.part, amount: rule.amount })
+      changes.push(Change {
+        reference,
+        reading,
+        line: rule.line,
+        part: rule.part,
+        amount: rule.amount,
+      })
     }
   }
 
@@ -68,17 +101,79 @@ fn Pending.next_instant(self, clocks: Clocks) -> Instant? {
   (try @changes.last()).reading - clocks.offset(@reference)
 }
 
+// Moves the changes that are due at `at` to the end of `taken`.
+fn Pending.move_due(edit self, at: Instant, clocks: Clocks, edit taken: List<Change>) {
+  proved require every change in @changes { change.due(clocks) >= at }
+  claim every change: Change {
+    was_here = (old @changes).has(change)
+    @changes.has(change) == (was_here and change.due(clocks) > at)
+      and taken.has(change) == ((old taken).has(change) or was_here and change.due(clocks) == at)
+  }
+
+  while @next_instant(clocks) == at {
+    invariant @changes.size <= (old @changes).size and @changes == (old @changes)[..@changes.size]
+    invariant every i in @changes.size..(old @changes).size { (old @changes)[i].due(clocks) == at }
+    invariant every change: Change {
+      taken.has(change)
+        == ((old taken).has(change)
+          or any i in @changes.size..(old @changes).size { (old @changes)[i] == change })
+    }
+
+    taken.push(@changes.pop() else panic("a change is due"))
+  }
+
+  prove every change in @changes { change.due(clocks) > at }
+}
+
 // The changes that are due at one instant. They make one transition, so that a zone can raise its
 // base and end its saving with no moment in between.
 type Step { at: Instant, changes: List<Change> }
 
+spec fn is_pending(change: Change, queues: [Pending]) -> Bool {
+  any queue in queues { queue.changes.has(change) }
+}
+
 fn take_next_step(edit queues: [Pending], clocks: Clocks) -> Step? {
+  claim if result is none {
+    every change: Change { not is_pending(change, old queues) }
+  }
+
+  claim if result is some(step) {
+    every change: Change {
+      due = change.due(clocks)
+      was_pending = is_pending(change, old queues)
+      (if was_pending { due >= step.at })
+        and step.changes.has(change) == (was_pending and due == step.at)
+        and is_pending(change, queues) == (was_pending and due > step.at)
+    }
+  }
+
   at = try queues.filter_map(queue => queue.next_instant(clocks)).min()
   var changes = List<Change>()
-  for edit queue in queues {
-    while queue.next_instant(clocks) == at {
-      changes.push(queue.changes.pop() else panic("a change is due"))
+  prove every queue in queues {
+    queue.changes.is_empty() or queue.changes[queue.changes.size - 1].due(clocks) >= at
+  }
+
+  prove every queue in queues {
+    every change in queue.changes { change.due(clocks) >= at }
+  }
+
+  for done, edit queue in queues {
+    invariant queues.size == (old queues).size
+    invariant every i in done..queues.size { queues[i] == (old queues)[i] }
+    invariant every i in 0..done {
+      every change: Change {
+        queues[i].changes.has(change)
+          == ((old queues)[i].changes.has(change) and change.due(clocks) > at)
+      }
     }
+
+    invariant every change: Change {
+      changes.has(change)
+        == (change.due(clocks) == at and any i in 0..done { (old queues)[i].changes.has(change) })
+    }
+
+    queue.move_due(at, clocks, edit changes)
   }
 
   Step { at, changes }
@@ -89,6 +184,15 @@ fn clash(change: Change, reason: Str) -> Problem {
 }
 
 fn Clocks.apply(edit self, step: Step) {
+  claim if succeeds {
+    every change in step.changes { @amount_of(change.part) == change.amount }
+  }
+
+  claim every part: Part {
+    @amount_of(part) == (old self).amount_of(part)
+      or any change in step.changes { change.part == part }
+  }
+
   for change in step.changes {
     rival = step.changes.first_where(other => other.part == change.part)
     if rival is some(other) and other.amount != change.amount {
@@ -105,11 +209,46 @@ fn Clocks.apply(edit self, step: Step) {
 // Each change is made when its clock first ticks to its time. If an earlier change makes that clock
 // jump to the time or past it, the rules are refused, and not repaired by moving the change.
 pub fn compile(zone: ZoneRules) -> Timeline {
+  // The table has the offsets of clocks that change when the rules say, and at no other time.
+  claim if succeeds {
+    any history: History { history.follows(zone) and history.is_shown_by(result) }
+  }
+
+  // No year is passed over for lack of its date.
+  claim if succeeds {
+    every rule in zone.rules { rule.has_all_its_days() }
+  }
+
   var queues = Reference.all.map(reference => Pending(zone.rules, reference))
   var clocks = Clocks { base: zone.base, save: 0 }
   var timeline = Timeline(zone.base)
   var previous: Step? = none
+
+  // The history so far, and the instant of its latest step.
+  spec var history = History { first: clocks, eras: [] }
+  spec var now = Int.min_value() - 1
   while take_next_step(edit queues, clocks) is some(step) {
+    invariant now == if previous is some(jump) { jump.at } else { Int.min_value() - 1 }
+    invariant history.first == Clocks { base: zone.base, save: 0 }
+    invariant history.is_shown_by(timeline)
+    invariant history.has_only_changes_of(zone.rules)
+    invariant every instant: Instant {
+      if instant >= now { history.at(instant) == clocks }
+    }
+
+    invariant if previous is none { history.eras.is_empty() and history.first == clocks }
+    invariant every change: Change {
+      if is_pending(change, queues) {
+        is_called_for(change, zone.rules) and history.is_short_of(change, now)
+      }
+    }
+
+    invariant every change: Change {
+      if is_called_for(change, zone.rules) {
+        is_pending(change, queues) or history.is_made(change, now)
+      }
+    }
+
     if previous is some(jump) and step.at <= jump.at {
       fail clash(
         step.changes[0],
@@ -119,8 +258,20 @@ pub fn compile(zone: ZoneRules) -> Timeline {
 
     clocks.apply(step)
     timeline.change(step.at, clocks.offset(:wall))
+    spec earlier = history
+    spec history = history.then(step.at, clocks)
+    prove every change in step.changes { history.makes(change, step.at) }
+    prove every change in step.changes { history.is_made(change, step.at) }
+    prove every change: Change {
+      if earlier.is_made(change, now) { history.is_made(change, step.at) }
+    } by {
+      past_stays(earlier, step.at, clocks, change, now)
+    }
+
+    spec now = step.at
     previous = step
   }
 
+  prove history.follows(zone) and history.is_shown_by(timeline)
   timeline
 }

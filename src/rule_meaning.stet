@@ -1,0 +1,96 @@
+// What a zone's rules mean, second by second. `compile` is proved against this, so it calls none
+// of the compiler's code.
+part of compiler
+
+// True if `change` is what this rule says to do in that year.
+spec fn Rule.calls_for(self, year: Int, change: Change) -> Bool {
+  midnight = change.reading - @time_of_day
+  midnight.floor_mod(seconds_per_day) == 0
+    and @day.names(year, midnight.floor_div(seconds_per_day))
+    and change.reference == @reference
+    and change.line == @line
+    and change.part == @part
+    and change.amount == @amount
+}
+
+// A rule with no last year is followed through 10000, which covers 9999 on every clock.
+spec fn Rule.applies_in(self, year: Int) -> Bool { @first_year <= year <= (@last_year else 10_000) }
+
+spec fn Rule.has_all_its_days(self) -> Bool {
+  every year: Int {
+    if @applies_in(year) {
+      any day: Int { @day.names(year, day) }
+    }
+  }
+}
+
+spec fn is_called_for(change: Change, rules: [Rule]) -> Bool {
+  opaque
+  any rule in rules {
+    any year: Int { rule.applies_in(year) and rule.calls_for(year, change) }
+  }
+}
+
+spec fn Clocks.amount_of(self, part: Part) -> Int {
+  if part is :base { @base } else { @save }
+}
+
+spec fn Clocks.ahead_by(self, reference: Reference) -> Int {
+  (if reference is :utc { 0 } else { @base }) + if reference is :wall { @save } else { 0 }
+}
+
+// When a change's clock reaches its time, if the clocks stay as they are until then.
+spec fn Change.due(self, clocks: Clocks) -> Int { @reading - clocks.ahead_by(@reference) }
+
+// How the clocks are set at each second: as `first`, and then as in the latest era to start.
+spec data Era { start: Int, clocks: Clocks }
+spec data History { first: Clocks, eras: List<Era> }
+
+spec fn History.at(self, instant: Int) -> Clocks {
+  match @eras.find_last_where(era => era.start <= instant) {
+    some(index) => @eras[index].clocks
+    none => @first
+  }
+}
+
+// True if the change's clock has never shown its time, or a later one, before this instant.
+spec fn History.is_short_of(self, change: Change, instant: Int) -> Bool {
+  every earlier: Instant {
+    if earlier < instant { earlier < change.due(@at(earlier)) }
+  }
+}
+
+// True if the change's clock first ticks to its time at this instant, and the change is made then.
+spec fn History.makes(self, change: Change, instant: Int) -> Bool {
+  @is_short_of(change, instant)
+    and change.due(@at(instant - 1)) == instant
+    and @at(instant).amount_of(change.part) == change.amount
+}
+
+// True if the base and the saving never change except as a rule says.
+spec fn History.has_only_changes_of(self, rules: [Rule]) -> Bool {
+  every instant: Instant {
+    every part: Part {
+      if @at(instant).amount_of(part) != @at(instant - 1).amount_of(part) {
+        any change: Change {
+          change.part == part and is_called_for(change, rules) and @makes(change, instant)
+        }
+      }
+    }
+  }
+}
+
+// True if the clocks start as the zone says, and make all of its changes and no other.
+spec fn History.follows(self, zone: ZoneRules) -> Bool {
+  @first == Clocks { base: zone.base, save: 0 }
+    and (every change: Change {
+      if is_called_for(change, zone.rules) {
+        any instant: Instant { @makes(change, instant) }
+      }
+    })
+    and @has_only_changes_of(zone.rules)
+}
+
+spec fn History.is_shown_by(self, timeline: Timeline) -> Bool {
+  every instant: Instant { timeline.offset_at(instant) == @at(instant).ahead_by(:wall) }
+}
