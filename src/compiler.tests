@@ -1,3 +1,5 @@
+import ./days
+
 const hour = 3600
 
 // A change on March 1, 2027. Other tests vary it.
@@ -79,21 +81,24 @@ type SmallTime = Int where 0 <= it <= 20
 data SmallRule { part: Part, amount: SmallAmount, second: SmallTime, reference: Reference }
 type SmallRules = List<SmallRule> where it.size <= 5
 
-// Lets three clocks tick through the first seconds of 1970, and returns the offset in each. Returns
+// A change that's made when its clock shows this tick.
+data Alarm { part: Part, amount: Int, tick: Int, reference: Reference }
+
+// Lets three clocks tick from `start` up to `end`, and returns the offset at each tick. Returns
 // none if the rules contradict each other, or if a clock jumps to or past a rule's time.
-fn offsets_by_ticking(first_base: Int, rules: [SmallRule]) -> List<Int>? {
-  var base = first_base, save = 0, waiting = copy rules, offsets = List<Int>()
-  for now in -10..40 {
+fn offsets_by_ticking(first_base: Int, alarms: [Alarm], start: Int, end: Int) -> List<Int>? {
+  var base = first_base, save = 0, waiting = copy alarms, offsets = List<Int>()
+  for now in start..end {
     shown = [now + base + save, now + base, now]
-    due = waiting.filter(rule => rule.second == shown[Int(rule.reference)])
-    waiting.retain(rule => rule.second != shown[Int(rule.reference)])
+    due = waiting.filter(rule => rule.tick == shown[Int(rule.reference)])
+    waiting.retain(rule => rule.tick != shown[Int(rule.reference)])
     for rule in due {
       if due.any(other => other.part == rule.part and other.amount != rule.amount) { return none }
       if rule.part is :base { base = rule.amount } else { save = rule.amount }
     }
 
     shown_after = [now + base + save, now + base, now]
-    if waiting.any(rule => rule.second <= shown_after[Int(rule.reference)]) { return none }
+    if waiting.any(rule => rule.tick <= shown_after[Int(rule.reference)]) { return none }
     offsets.push(base + save)
   }
 
@@ -120,5 +125,134 @@ test "the table agrees with clocks that tick a second at a time" (
   base: SmallAmount,
   rules: SmallRules,
 ) {
-  expect offsets_by_compiling(base, rules) == offsets_by_ticking(base, rules)
+  alarms = rules.map(rule => Alarm {
+    part: rule.part,
+    amount: rule.amount,
+    tick: rule.second,
+    reference: rule.reference,
+  })
+
+  expect offsets_by_compiling(base, rules) == offsets_by_ticking(base, alarms, -10, 40)
+}
+
+// The same model, over whole years. Its ticks are six hours long, and its rules crowd around New
+// Year and the leap day, where they can meet each other and spill into another month or year.
+const ticks_per_day = 4
+const tick = 6 * hour
+
+table Anchor  | month: time.Month | day: days.DayOfMonth {
+  january_1   | 1                 | 1
+  february_29 | 2                 | 29
+  march_1     | 3                 | 1
+  july_15     | 7                 | 15
+  december_31 | 12                | 31
+}
+
+table FirstYear | year: time.Year {
+  earliest      | 1
+  around_1970   | 1969
+  around_2000   | 1999
+  around_2028   | 2027
+  around_2100   | 2099
+  latest        | 9996
+}
+
+type Search = fixed | forward | backward | last
+type TickOfDay = Int where 0 <= it <= ticks_per_day
+type YearIndex = Int where 0 <= it <= 2
+
+data YearlyRule {
+  part: Part,
+  amount: SmallAmount,
+  anchor: Anchor,
+  search: Search,
+  weekday: days.Weekday,
+  tick_of_day: TickOfDay,
+  reference: Reference,
+  years: (YearIndex, YearIndex),
+}
+
+type YearlyRules = List<YearlyRule> where it.size <= 5
+
+fn YearlyRule.year_range(self, first: FirstYear) -> (time.Year, time.Year) {
+  (first.year + min(@years.0, @years.1), first.year + max(@years.0, @years.1))
+}
+
+fn YearlyRule.rule(self, first: FirstYear) -> Rule {
+  choice: days.Choice = match @search {
+    :fixed => :fixed(@anchor.day)
+    :forward => :on_or_after(@weekday, @anchor.day)
+    :backward => :on_or_before(@weekday, @anchor.day)
+    :last => :last(@weekday)
+  }
+
+  (first_year, last_year) = @year_range(first)
+  Rule {
+    line: 1,
+    part: @part,
+    amount: @amount * tick,
+    day: YearlyDay { month: @anchor.month, choice },
+    time_of_day: @tick_of_day * tick,
+    reference: @reference,
+    first_year,
+    last_year,
+  }
+}
+
+// Finds the day by turning the pages of std's calendar.
+fn YearlyRule.date_in(self, year: Int) -> time.Date? {
+  day = if @search is :last { time.days_in_month(year, @anchor.month) } else { @anchor.day }
+  var date = try time.Date.of(year, @anchor.month, day)
+  while @search is not :fixed and date.weekday() != Int(@weekday) + 1 {
+    date =
+      date.plus_days(if @search is :forward { 1 } else { -1 }) else panic("it's near the anchor")
+  }
+
+  date
+}
+
+fn yearly_alarms(rules: [YearlyRule], first: FirstYear) -> List<Alarm>? {
+  var alarms = List<Alarm>()
+  for rule in rules {
+    (first_year, last_year) = rule.year_range(first)
+    for year in first_year..=last_year {
+      due = (try rule.date_in(year)).day_number() * ticks_per_day + rule.tick_of_day
+      alarms.push(Alarm {
+        part: rule.part,
+        amount: rule.amount,
+        tick: due,
+        reference: rule.reference,
+      })
+    }
+  }
+
+  alarms
+}
+
+test "the table and the refusals agree with clocks that tick through three years" (
+  first: FirstYear,
+  base: SmallAmount,
+  rules: YearlyRules,
+) {
+  new_year = time.Date.of(first.year, 1, 1) else panic("every year has a January 1")
+  start = (new_year.day_number() - 10) * ticks_per_day
+  tick_count = (3 * 366 + 20) * ticks_per_day
+  expected = if yearly_alarms(rules, first) is some(alarms) {
+    offsets_by_ticking(base, alarms, start, start + tick_count)
+  } else {
+    none
+  }
+
+  timeline = compile(ZoneRules {
+    base: base * tick,
+    rules: rules.map(rule => rule.rule(first)),
+  }) catch _ {
+    expect expected is none
+    return
+  }
+
+  expect List.filled_by(
+    tick_count,
+    index => Int(timeline.at_instant((start + index) * tick).offset),
+  ) == expected.map(offsets => offsets.map(offset => offset * tick))
 }
