@@ -78,3 +78,18 @@ test "a mistake in a rule is named" {
   )
   expect refusal("zone A\nbase +00:00\n{rule}") == "3: {message}"
 }
+
+const real_rules: [u8] = embed "golden/real.rules"
+const real_transitions: [u8] = embed "golden/real.transitions"
+
+// Unlike test/real_zones.py, this needs no tz database on the machine.
+test "real zones change when the tz database says" {
+  var lines = List<Text>()
+  for zone, timeline in read(real_rules.utf8_lossy()).zones {
+    for change in timeline.transitions {
+      lines.push("{zone} {calendar.instant_text(change.at)} {calendar.offset_text(change.offset)}")
+    }
+  }
+
+  expect lines == real_transitions.utf8_lossy().lines().map(line => copy line)
+}
