@@ -8,9 +8,10 @@ import time
 import ./appointment_report
 import ./appointments { Appointment }
 import ./calendar
+import ./comparison { Years }
 import ./editions { Edition }
 import ./problems { Problem }
-import ./zone_report { Years }
+import ./zone_report
 
 // Compares two editions of time zone rules, and shows which appointments the new one moves.
 data Options {
@@ -96,7 +97,8 @@ fn report(options: Options, inputs: Inputs) -> Text {
     sections.push(zone_report.tables_section("new", inputs.new_edition, years))
   }
 
-  sections.push(zone_report.stretches_section(inputs.old_edition, inputs.new_edition, years))
+  zones = comparison.compare(inputs.old_edition, inputs.new_edition, years)
+  sections.push(zone_report.stretches_section(zones, years))
   if options.appointments is not none {
     sections.push(appointment_report.section(inputs.appointments))
   }

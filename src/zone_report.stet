@@ -1,20 +1,10 @@
 // Writes the part of the report that's about zones.
 import printf
-import time
 import unicode
-import ./calendar { Instant, WallTime, instant_text, offset_text, start_of_year }
+import ./calendar { Instant, WallTime, instant_text, offset_text }
+import ./comparison { Years, Zone, end_of_compared, first_compared }
 import ./editions { Edition }
 import ./stretches { Stretch }
-
-// The editions are compared over all the years that can be written.
-const first_compared = start_of_year(0)
-const end_of_compared = start_of_year(10_000)
-
-// The years to list, in UTC. They only choose what's printed, and never affect what's compared.
-pub data Years { first: time.Year, last: time.Year } where first <= last
-
-fn Years.start(self) -> Instant { start_of_year(@first) }
-fn Years.end(self) -> Instant { start_of_year(@last + 1) }
 
 fn edge_text(instant: Instant) -> Text {
   if instant == first_compared { return "the start of 0000" }
@@ -32,42 +22,44 @@ fn stretch_row(zone: Str, stretch: Stretch) -> List<Text> {
   ]
 }
 
-// A stretch that's partly in the listed years is listed whole, and those outside them are counted.
-pub fn stretches_section(old_edition: Edition, new_edition: Edition, years: Years) -> Text {
-  var rows: List<List<Text>> = [["zone", "from", "until", "old", "new"]], remarks = List<Text>()
-  for zone, old_table in old_edition.zones {
-    new_table = new_edition.zones.get(zone) else {
-      remarks.push("{zone} is only in the old edition, so it wasn't compared.")
-      continue
-    }
+fn zone_rows(zone: Zone) -> List<List<Text>> {
+  :compared(listing) = zone.finding else return []
+  listing.listed.map(stretch => stretch_row(zone.name, stretch))
+}
 
-    found = stretches.between(old_table, new_table, first_compared, end_of_compared)
-    earlier_count = found.partition_point(stretch => stretch.end <= years.start())
-    first_later = found.partition_point(stretch => stretch.start < years.end())
-    for stretch in found[earlier_count..first_later] { rows.push(stretch_row(zone, stretch)) }
+// Says what the zone's rows leave out.
+fn zone_remarks(zone: Zone, years: Years) -> List<Text> {
+  name = printf.replace_control_chars(zone.name)
+  match zone.finding {
+    :only_old => ["{name} is only in the old edition, so it wasn't compared.\n"]
+    :only_new => ["{name} is only in the new edition, so it wasn't compared.\n"]
+    :compared(listing) => {
+      var remarks = List<Text>()
+      if listing.earlier_count > 0 {
+        remarks.push("{name} has {more(listing.earlier_count)} before {years.first}.\n")
+      }
 
-    if earlier_count > 0 {
-      count = earlier_count.with_noun("more stretch", "more stretches")
-      remarks.push("{zone} has {count} before {years.first}.")
-    }
+      if listing.later is some(later) {
+        remarks.push(
+          "{name} has {more(later.count)} after {years.last}, from {instant_text(later.start)}.\n"
+        )
+      }
 
-    if found.get(first_later) is some(next) {
-      count = (found.size - first_later).with_noun("more stretch", "more stretches")
-      remarks.push("{zone} has {count} after {years.last}, from {instant_text(next.start)}.")
-    }
-  }
-
-  for zone, _ in new_edition.zones {
-    if not old_edition.zones.has(zone) {
-      remarks.push("{zone} is only in the new edition, so it wasn't compared.")
+      remarks
     }
   }
+}
 
-  if rows.size == 1 and remarks.is_empty() { return "The editions agree at every second.\n" }
-  var section = "Stretches where the editions disagree\n"
-  if rows.size > 1 { section.add(unicode.format_table(rows, [])) }
-  for remark in remarks { section.add("{printf.replace_control_chars(remark)}\n") }
-  section
+fn more(count: Int) -> Text { count.with_noun("more stretch", "more stretches") }
+
+const header: List<Text> = ["zone", "from", "until", "old", "new"]
+
+pub fn stretches_section(zones: [Zone], years: Years) -> Text {
+  rows = zones.flat_map(zone => zone_rows(zone))
+  remarks = zones.flat_map(zone => zone_remarks(zone, years))
+  if rows.is_empty() and remarks.is_empty() { return "The editions agree at every second.\n" }
+  table = if rows.is_empty() { "" } else { unicode.format_table([header] + rows, []) }
+  "Stretches where the editions disagree\n{table}{remarks.join("")}"
 }
 
 // Lists each zone's offset as the years begin, and then its transitions in those years.

@@ -2,8 +2,8 @@ const all_years = Years { first: 0, last: 9999 }
 const plain = "zone A\nbase +01:00\n"
 
 fn section(old_rules: Str, new_rules: Str, years: Years = all_years) -> List<Text> {
-  text = stretches_section(editions.read(old_rules), editions.read(new_rules), years)
-  text.lines().map(line => "{line}")
+  zones = comparison.compare(editions.read(old_rules), editions.read(new_rules), years)
+  stretches_section(zones, years).lines().map(line => "{line}")
 }
 
 test "editions that are worded differently may still agree" {
@@ -62,5 +62,23 @@ test "a table starts from the offset that the listed years inherit" {
     "A     at first              +02:00",
     "A     2028-04-01T01:00:00Z  +01:00  2028-04-01T03:00:00  2028-04-01T02:00:00",
     "A     2028-10-01T01:00:00Z  +02:00  2028-10-01T02:00:00  2028-10-01T03:00:00",
+  ]
+}
+
+test "zones that one edition lacks don't hide the others, wherever they stand" {
+  summer = "base +01:00\nsave +01:00 on May 1 at 00:00 utc from 2027 through 2029\nsave +00:00 on June 1 at 00:00 utc from 2027 through 2029"
+  old_rules = ["Gone", "A", "Same", "Lost", "B"].map(name => "zone {name}\nbase +01:00").join("\n")
+  new_rules = "zone Added\n{summer}\nzone B\n{summer}\nzone Same\nbase +01:00\nzone A\n{summer}\nzone Last\n{summer}"
+  expect section(old_rules, new_rules, Years { first: 2028, last: 2028 })[2..] == [
+    "A     2028-05-01T00:00:00Z  2028-06-01T00:00:00Z  +01:00  +02:00",
+    "B     2028-05-01T00:00:00Z  2028-06-01T00:00:00Z  +01:00  +02:00",
+    "Gone is only in the old edition, so it wasn't compared.",
+    "A has 1 more stretch before 2028.",
+    "A has 1 more stretch after 2028, from 2029-05-01T00:00:00Z.",
+    "Lost is only in the old edition, so it wasn't compared.",
+    "B has 1 more stretch before 2028.",
+    "B has 1 more stretch after 2028, from 2029-05-01T00:00:00Z.",
+    "Added is only in the new edition, so it wasn't compared.",
+    "Last is only in the new edition, so it wasn't compared.",
   ]
 }
