@@ -21,7 +21,7 @@ spec fn new_year(year: Int) -> Int { calendar.days_since_1970(year, 1, 1) * 86_4
 pub data Later { count: Int, start: Instant }
 
 // A stretch that's partly in the listed years is listed whole, and those outside them are counted.
-pub data Listing { earlier_count: Int, listed: List<Stretch>, later: Later? }
+pub data Listing { earlier_count: Size, listed: List<Stretch>, later: Later? }
 
 pub spec fn Listing.is_empty(self) -> Bool {
   @earlier_count == 0 and @listed.is_empty() and @later is none
@@ -30,8 +30,7 @@ pub spec fn Listing.is_empty(self) -> Bool {
 // True if each of `all` is counted as earlier, is listed or is counted as later, as its years say.
 spec fn Listing.accounts_for(self, all: [Stretch], years: Years) -> Bool {
   first_later = @earlier_count + @listed.size
-  0 <= @earlier_count
-    and all.size == first_later + (@later?.count else 0)
+  all.size == first_later + (@later?.count else 0)
     and first_later <= all.size
     and @listed == all[@earlier_count..first_later]
     and (if @later is some(later) { later.count > 0 and later.start == all[first_later].start })

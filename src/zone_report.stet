@@ -12,7 +12,14 @@ fn edge_text(instant: Instant) -> Text {
   instant_text(instant)
 }
 
+const header: List<Text> = ["zone", "from", "until", "old", "new"]
+
 fn stretch_row(zone: Str, stretch: Stretch) -> List<Text> {
+  claim result.size == header.size and result[0] == zone
+  claim result[1] == edge_text(stretch.start) and result[2] == edge_text(stretch.end)
+  claim result[3] == offset_text(stretch.old_offset)
+    and result[4] == offset_text(stretch.new_offset)
+
   [
     zone,
     edge_text(stretch.start),
@@ -23,12 +30,24 @@ fn stretch_row(zone: Str, stretch: Stretch) -> List<Text> {
 }
 
 fn zone_rows(zone: Zone) -> List<List<Text>> {
+  claim if zone.finding is :compared(listing) {
+    result == listing.listed.map(stretch => stretch_row(zone.name, stretch))
+  } else {
+    result.is_empty()
+  }
+
   :compared(listing) = zone.finding else return []
   listing.listed.map(stretch => stretch_row(zone.name, stretch))
 }
 
 // Says what the zone's rows leave out.
 fn zone_remarks(zone: Zone, years: Years) -> List<Text> {
+  claim if zone.finding is :compared(listing) {
+    result.size == Int(listing.earlier_count > 0) + Int(listing.later is not none)
+  } else {
+    result.size == 1
+  }
+
   name = printf.replace_control_chars(zone.name)
   match zone.finding {
     :only_old => ["{name} is only in the old edition, so it wasn't compared.\n"]
@@ -52,13 +71,43 @@ fn zone_remarks(zone: Zone, years: Years) -> List<Text> {
 
 fn more(count: Int) -> Text { count.with_noun("more stretch", "more stretches") }
 
-const header: List<Text> = ["zone", "from", "until", "old", "new"]
+const agreement = "The editions agree at every second.\n"
+
+fn table_rows(zones: [Zone]) -> List<List<Text>> {
+  claim result == [header] + zones.flat_map(zone => zone_rows(zone))
+  claim (result.size == 1) == every zone in zones {
+    if zone.finding is :compared(listing) { listing.listed.is_empty() }
+  }
+
+  var rows: List<List<Text>> = [header]
+  for zone in zones { rows.append(zone_rows(zone)) }
+  rows
+}
+
+fn all_remarks(zones: [Zone], years: Years) -> List<Text> {
+  claim result == zones.flat_map(zone => zone_remarks(zone, years))
+  claim result.is_empty() == every zone in zones {
+    zone.finding is :compared(listing) and listing.earlier_count == 0 and listing.later is none
+  }
+
+  var remarks = List<Text>()
+  for zone in zones { remarks.append(zone_remarks(zone, years)) }
+  remarks
+}
 
 pub fn stretches_section(zones: [Zone], years: Years) -> Text {
-  rows = zones.flat_map(zone => zone_rows(zone))
-  remarks = zones.flat_map(zone => zone_remarks(zone, years))
-  if rows.is_empty() and remarks.is_empty() { return "The editions agree at every second.\n" }
-  table = if rows.is_empty() { "" } else { unicode.format_table([header] + rows, []) }
+  claim (result == agreement)
+    == every zone in zones { zone.finding is :compared(listing) and listing.is_empty() }
+  claim if table_rows(zones).size > 1 {
+    result.contains(unicode.format_table(table_rows(zones), []))
+  }
+
+  claim result.ends_with(all_remarks(zones, years).join(""))
+
+  rows = table_rows(zones)
+  remarks = all_remarks(zones, years)
+  if rows.size == 1 and remarks.is_empty() { return agreement }
+  table = if rows.size > 1 { unicode.format_table(rows, []) } else { "" }
   "Stretches where the editions disagree\n{table}{remarks.join("")}"
 }
 
