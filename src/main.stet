@@ -107,6 +107,23 @@ fn report(options: Options, inputs: Inputs) -> Text {
 }
 
 fn main() -> u8 {
+  // Once the files are read, 0 means that nothing moved, and 0 or 1 that the report was written.
+  claim every read_inputs(_) returned inputs {
+    if io.write_stdout returned _ {
+      result
+        == if every one in inputs.appointments { one.outcome.verdict is :unchanged } {
+          0
+        } else {
+          1
+        }
+    } else {
+      result == 3
+    }
+  }
+
+  claim cli.read failed _ or read_inputs called
+  claim if read_inputs failed _ { result == 2 and io.write_stdout never called }
+
   options = cli.read<Options>("zonediff") catch e { return cli.report(e) }
   inputs = read_inputs(options) catch bad {
     for message in bad.messages { Log.line("zonediff: {system.unquoted_line(message)}") }

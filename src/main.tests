@@ -84,6 +84,25 @@ test "the exit code is 0 if every appointment is unchanged" with scenarios {
   with_examples(() => { expect run_command("old old booked").exit_code == 0 })
 }
 
+test "one affected appointment of any kind makes the exit code 1, wherever it stands"
+    with scenarios {
+  (time, verdict) = each(
+    ("wall,2028-03-20 09:00", "shifted"),
+    ("instant,2028-03-20T09:00Z", "shifted"),
+    ("wall,2028-11-05 01:30", "newly ambiguous"),
+    ("wall,2028-03-12 02:30", "now impossible"),
+  )
+  var rows = List.filled(2, "b,Asia/Tokyo,wall,2028-01-01 10:00\n")
+  rows.insert(each(0..3), "a,America/New_York,{time}\n")
+  with_examples(() => {
+    write_file("some", "id,zone,pin,time\n{rows.join("")}")
+    table = run_command("old new some")
+    expect table.exit_code == 1 and table.stdout.contains("2 unchanged")
+    expect table.stdout.contains("1 {verdict}")
+    expect run_command("old new some --csv").exit_code == 1
+  })
+}
+
 test "a late appointment extends the list, and no verdict depends on the list" with scenarios {
   with_examples(() => {
     write_file("late", "id,zone,pin,time\na,America/New_York,wall,2100-03-14 02:00\n")
