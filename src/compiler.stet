@@ -209,15 +209,7 @@ fn Clocks.apply(edit self, step: Step) {
 // Each change is made when its clock first ticks to its time. If an earlier change makes that clock
 // jump to the time or past it, the rules are refused, and not repaired by moving the change.
 pub fn compile(zone: ZoneRules) -> Timeline {
-  // The table has the offsets of clocks that change when the rules say, and at no other time.
-  claim if succeeds {
-    any history: History { history.follows(zone) and history.is_shown_by(result) }
-  }
-
-  // No year is passed over for lack of its date.
-  claim if succeeds {
-    every rule in zone.rules { rule.has_all_its_days() }
-  }
+  claim if succeeds { follows_rules(result, zone.base, zone.rules) }
 
   var queues = Reference.all.map(reference => Pending(zone.rules, reference))
   var clocks = Clocks { base: zone.base, save: 0 }
@@ -272,6 +264,6 @@ pub fn compile(zone: ZoneRules) -> Timeline {
     previous = step
   }
 
-  prove history.follows(zone) and history.is_shown_by(timeline)
+  prove history.follows(zone.base, zone.rules) and history.is_shown_by(timeline)
   timeline
 }

@@ -169,9 +169,41 @@ fn read_drafts(text: Str) -> List<Draft> {
   drafts
 }
 
+spec fn Draft.is_compiled_in(self, edition: Edition) -> Bool {
+  @base is some(base)
+    and edition.zones.get(@name) is some(table)
+    and compiler.follows_rules(table, base, @rules)
+}
+
+// True if no rule of these zones names a later year.
+spec fn end_by(drafts: [Draft], year: Int) -> Bool {
+  every draft in drafts {
+    every rule in draft.rules { (rule.last_year else rule.first_year) <= year }
+  }
+}
+
 pub fn read(text: Str) -> Edition {
+  // Each zone that was read gets a table that follows its own rules.
+  claim if succeeds {
+    read_drafts(text) returns all
+      and result.zones.keys() == all.map(draft => draft.name)
+      and every draft in all { draft.is_compiled_in(result) }
+  }
+
+  claim if succeeds {
+    read_drafts(text) returns all
+      and end_by(all, result.last_named_year)
+      and (result.last_named_year == 0 or not end_by(all, result.last_named_year - 1))
+  }
+
   var edition = Edition { zones: Map(), last_named_year: 0 }
-  for draft in read_drafts(text) {
+  drafts = read_drafts(text)
+  for done, draft in drafts {
+    invariant edition.zones.keys() == drafts[..done].map(one => one.name)
+    invariant every one in drafts[..done] { one.is_compiled_in(edition) }
+    invariant end_by(drafts[..done], edition.last_named_year)
+    invariant edition.last_named_year == 0 or not end_by(drafts, edition.last_named_year - 1)
+
     if edition.zones.has(draft.name) {
       fail Problem { line: draft.line, message: "there is already a zone called {draft.name}" }
     }

@@ -70,9 +70,31 @@ fn read_inputs(options: Options) -> Inputs {
   Inputs { old_edition, new_edition, appointments: assessed }
 }
 
+// A wall time's year is that of its own clock, and an instant's is in UTC.
+spec fn is_dated_by(appointment: Appointment, year: Int) -> Bool {
+  next_year = calendar.days_since_1970(year + 1, 1, 1) * 86_400
+  match appointment.pin {
+    :wall(wall) => wall.seconds < next_year
+    :instant(instant) => instant < next_year
+  }
+}
+
+// True if neither edition names a later year, and no appointment is in one.
+spec fn Inputs.end_by(self, year: Int) -> Bool {
+  @old_edition.last_named_year <= year
+    and @new_edition.last_named_year <= year
+    and every appointment in @appointments { is_dated_by(appointment, year) }
+}
+
 fn Inputs.last_named_year(self) -> Int {
+  claim @end_by(result) and not @end_by(result - 1)
+
   var last: Int = max(@old_edition.last_named_year, @new_edition.last_named_year)
-  for appointment in @appointments {
+  for done, appointment in @appointments {
+    invariant @old_edition.last_named_year <= last and @new_edition.last_named_year <= last
+    invariant every one in @appointments[..done] { is_dated_by(one, last) }
+    invariant not @end_by(last - 1)
+
     last = max(last, calendar.year_of(match appointment.pin {
       :wall(wall) => wall.seconds
       :instant(instant) => instant
@@ -84,6 +106,14 @@ fn Inputs.last_named_year(self) -> Int {
 
 // By default, the list goes one year past the files, to show the pattern that then repeats.
 fn listed_years(options: Options, inputs: Inputs) -> Years {
+  claim result.first == options.first_year
+  claim if options.last_year is some(last) {
+    result.last == last
+  } else {
+    (result.last == 9999 or inputs.end_by(result.last - 1))
+      and (result.last == options.first_year or not inputs.end_by(result.last - 2))
+  }
+
   last = options.last_year else (inputs.last_named_year() + 1).clamp(options.first_year, 9999)
   Years { first: options.first_year, last }
 }

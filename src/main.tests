@@ -111,6 +111,26 @@ test "a late appointment extends the list, and no verdict depends on the list" w
   })
 }
 
+test "by default the list ends a year after the latest that any file names" with scenarios {
+  // Each of these names the year 2040 in turn, and the rest name 2030.
+  latest = each(0..5)
+  years = List.filled_by(5, index => if index == latest { 2040 } else { 2030 })
+  summer = "save +01:00 on May 1 at 00:00 from 2020\nsave +00:00 on June 1 at 00:00 from 2020"
+  idle = "save +00:00 on July 1 at 00:00"
+  with_examples(() => {
+    write_file(
+      "old",
+      "zone B\nbase +00:00\n{idle} from 2020 through {years[0]}\nzone A\nbase +00:00",
+    )
+    write_file("new", "zone A\nbase +00:00\n{idle} from {years[1]}\n{idle} in {years[2]}\n{summer}")
+    write_file(
+      "some",
+      "id,zone,pin,time\na,A,wall,{years[3]}-12-31 23:59\nb,A,instant,{years[4]}-01-01T00:00Z\nc,A,wall,2025-01-01 00:00\n",
+    )
+    expect run_command("old new some").stdout.contains("A has 7,958 more stretches after 2041,")
+  })
+}
+
 test "bad rows are all named, and nothing else is printed" with scenarios {
   with_examples(() => {
     write_file("bad", "id,zone,pin,time\n,,,x\na,Mars,wall,2028-01-01 00:00\n")

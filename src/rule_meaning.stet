@@ -81,16 +81,25 @@ spec fn History.has_only_changes_of(self, rules: [Rule]) -> Bool {
 }
 
 // True if the clocks start as the zone says, and make all of its changes and no other.
-spec fn History.follows(self, zone: ZoneRules) -> Bool {
-  @first == Clocks { base: zone.base, save: 0 }
+spec fn History.follows(self, base: Amount, rules: [Rule]) -> Bool {
+  @first == Clocks { base, save: 0 }
     and (every change: Change {
-      if is_called_for(change, zone.rules) {
+      if is_called_for(change, rules) {
         any instant: Instant { @makes(change, instant) }
       }
     })
-    and @has_only_changes_of(zone.rules)
+    and @has_only_changes_of(rules)
 }
 
 spec fn History.is_shown_by(self, timeline: Timeline) -> Bool {
   every instant: Instant { timeline.offset_at(instant) == @at(instant).ahead_by(:wall) }
+}
+
+// True if the table has the offsets of clocks that change when the rules say and at no other time,
+// and no year is passed over for lack of its date.
+pub spec fn follows_rules(timeline: Timeline, base: Amount, rules: [Rule]) -> Bool {
+  opaque
+  (any history: History {
+    history.follows(base, rules) and history.is_shown_by(timeline)
+  }) and every rule in rules { rule.has_all_its_days() }
 }
