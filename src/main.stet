@@ -47,10 +47,22 @@ fn bad_lines(file: cli.File, problems: [Problem]) -> BadInput {
 }
 
 fn read_text(file: cli.File) -> Text {
+  claim if succeeds {
+    any io.read_text(path, _) returned text { path == file.path() and text == result }
+  }
+
   io.read_text(file.path()) catch e { fail BadInput { messages: ["{e.unquoted()}"] } }
 }
 
+spec fn is_read_from(edition: Edition, file: cli.File) -> Bool {
+  any read_text(named) returned text {
+    named == file and editions.read(text) returns found and identical(found, edition)
+  }
+}
+
 fn read_edition(file: cli.File) -> Edition {
+  claim if succeeds { is_read_from(result, file) }
+
   text = read_text(file)
   editions.read(text) catch problem { fail bad_lines(file, [problem]) }
 }
@@ -59,6 +71,23 @@ fn read_edition(file: cli.File) -> Edition {
 type Inputs { old_edition: Edition, new_edition: Edition, appointments: List<Appointment> }
 
 fn read_inputs(options: Options) -> Inputs {
+  // The files aren't mixed up, and every appointment is kept.
+  claim if succeeds {
+    is_read_from(result.old_edition, options.old_rules)
+      and is_read_from(result.new_edition, options.new_rules)
+  }
+
+  claim if succeeds {
+    match options.appointments {
+      some(file) => any read_text(named) returned text {
+        named == file
+          and appointments.assess_all(text, result.old_edition, result.new_edition) returns all
+          and result.appointments == all
+      }
+      none => result.appointments.is_empty()
+    }
+  }
+
   old_edition = read_edition(options.old_rules)
   new_edition = read_edition(options.new_rules)
   file = options.appointments else return Inputs { old_edition, new_edition, appointments: [] }
@@ -119,6 +148,18 @@ fn listed_years(options: Options, inputs: Inputs) -> Years {
 }
 
 fn report(options: Options, inputs: Inputs) -> Text {
+  claim if options.csv {
+    result == appointment_report.as_csv(inputs.appointments)
+  } else {
+    range = listed_years(options, inputs)
+    compared = comparison.compare(inputs.old_edition, inputs.new_edition, range)
+    result.contains(zone_report.stretches_section(compared, range))
+  }
+
+  claim if not options.csv and options.appointments is not none {
+    result.ends_with(appointment_report.section(inputs.appointments))
+  }
+
   if options.csv { return appointment_report.as_csv(inputs.appointments) }
   years = listed_years(options, inputs)
   var sections = List<Text>()
@@ -137,6 +178,17 @@ fn report(options: Options, inputs: Inputs) -> Text {
 }
 
 fn main() -> u8 {
+  // What's printed is the report on the files that the command line names.
+  claim before io.write_stdout(bytes) {
+    any read_inputs(options) returned inputs { bytes == report(options, inputs) }
+  }
+
+  claim before read_inputs(given) {
+    any cli.read<Options>(_, _, _, _, _) returned options { given == options }
+  }
+
+  claim io.write_stdout.calls.size <= 1
+
   // Once the files are read, 0 means that nothing moved, and 0 or 1 that the report was written.
   claim every read_inputs(_) returned inputs {
     if io.write_stdout returned _ {
