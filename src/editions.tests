@@ -93,3 +93,67 @@ test "real zones change when the tz database says" {
 
   expect lines == real_transitions.utf8_lossy().lines().map(line => copy line)
 }
+
+// The names are spelled out here, so that a slip in the parser's own can't hide.
+const months: List<Text> = [
+  "January", "February", "March", "April", "May", "June", "July", "August", "September", "October",
+  "November", "December",
+]
+
+const weekdays: List<Text> = [
+  "Monday", "Tuesday", "Wednesday", "Thursday", "Friday", "Saturday", "Sunday",
+]
+
+fn clock_words(seconds: Int) -> Text {
+  "{seconds / 3600}:{(seconds / 60 % 60).zero_pad(2)}:{(seconds % 60).zero_pad(2)}"
+}
+
+fn amount_words(amount: Amount) -> Text {
+  (if amount < 0 { "-" } else { "+" }) + clock_words(amount.abs())
+}
+
+fn rule_words(rule: Rule) -> Text {
+  month = months[rule.day.month - 1]
+  day = match rule.day.choice {
+    :fixed(date) => "{month} {date}"
+    :on_or_after(weekday, date) => "the {weekdays[Int(weekday)]} on or after {month} {date}"
+    :on_or_before(weekday, date) => "the {weekdays[Int(weekday)]} on or before {month} {date}"
+    :last(weekday) => "the last {weekdays[Int(weekday)]} in {month}"
+  }
+
+  first = rule.first_year.zero_pad(4)
+  years = match rule.last_year {
+    none => "from {first}"
+    some(last) if last == rule.first_year => "in {first}"
+    some(last) => "from {first} through {last.zero_pad(4)}"
+  }
+
+  when = "{day} at {clock_words(rule.time_of_day)} {rule.reference.name} {years}"
+  "{rule.part.name} {amount_words(rule.amount)} on {when}"
+}
+
+test "every rule that's written out is read back, in its own zone" (zones: List<ZoneRules>) {
+  var lines = List<Text>(), expected = List<Draft>()
+  for index, zone in zones {
+    var draft = Draft { name: "Z{index}", line: lines.size + 1, base: zone.base }
+    lines.append(["zone {draft.name}", "base {amount_words(zone.base)}"])
+    for drawn in zone.rules {
+      first_year = min(drawn.first_year, drawn.last_year else 9999)
+      last_year = drawn.last_year.map(year => max(year, drawn.first_year))
+      rule = Rule { ..drawn, line: lines.size + 1, first_year, last_year }
+      lines.push(rule_words(rule))
+      draft.rules.push(rule)
+    }
+
+    expected.push(draft)
+  }
+
+  expect read_drafts(lines.join("\n")) == expected
+}
+
+test "the first to the fourth weekday of a month are sought from its 1st, 8th, 15th and 22nd" {
+  (ordinal, date) = each(("first", 1), ("second", 8), ("third", 15), ("fourth", 22))
+  text = "zone A\nsave +1:00 on the {ordinal} Sunday in May at 2:00 in 2027"
+  expect read_drafts(text)[0].rules[0].day
+    == YearlyDay { month: 5, choice: :on_or_after(:sunday, date) }
+}
