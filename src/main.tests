@@ -162,3 +162,23 @@ test "--tables puts both tables before the stretches" with scenarios {
       == refused("--csv can't be used with --tables (see --help)")
   })
 }
+
+test "a time that the new rules repeat twice is reported with all three instants" with scenarios {
+  with_examples(() => {
+    write_file("old", "zone A\nbase +02:00")
+    write_file(
+      "new",
+      """
+        zone A
+          base +02:00
+          base +01:00 on May 1 at 01:00 utc in 2028
+          base +00:00 on May 1 at 02:00 utc in 2028
+        """,
+    )
+    write_file("one", "id,zone,pin,time\na,A,wall,2028-05-01 02:30\n")
+    instants = "2028-05-01T00:30:00Z or 2028-05-01T01:30:00Z or 2028-05-01T02:30:00Z"
+    expect run_command("old new one").stdout.contains("  {instants}  ")
+    expect run_command("old new one --csv").stdout
+      .contains(",newly ambiguous,2028-05-01T00:30:00Z,{instants},")
+  })
+}

@@ -82,3 +82,18 @@ test "zones that one edition lacks don't hide the others, wherever they stand" {
     "Last is only in the new edition, so it wasn't compared.",
   ]
 }
+
+test "a table has a transition at the first second of the listed years, and none at their end" {
+  edition = editions.read("""
+    {plain}
+    save +01:00 on January 1 at 00:00 utc in 2028
+    save +00:00 on January 1 at 00:00 utc in 2029
+    zone B
+    base -02:00
+    """)
+  expect tables_section("new", edition, Years { first: 2028, last: 2028 }).lines()[2..] == [
+    "A     at first              +01:00",
+    "A     2028-01-01T00:00:00Z  +02:00  2028-01-01T01:00:00  2028-01-01T02:00:00",
+    "B     at first              -02:00",
+  ]
+}
