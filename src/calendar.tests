@@ -17,6 +17,7 @@ test parse_amount {
   "+01:5"     => none
   "+-1:00"    => none
   "+1"        => none
+  "+001:00"   => none
   ""          => none
 }
 
@@ -62,3 +63,6 @@ test "what's written reads back the same, and agrees with std" (
   expect time.parse(instant_text(instant)) == Moment.from_seconds(instant)
   expect year_of(instant) == time.date(Moment.from_seconds(instant)).year
 }
+
+// This many hours would overflow as seconds.
+expect parse_time_of_day("9000000000000000000:00") is none
