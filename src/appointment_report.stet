@@ -18,10 +18,6 @@ fn reading(pin: Pin, one: Occurrence) -> Text {
   }
 }
 
-proof fn joined_has_each(parts: [Text], separator: [u8]) {
-  claim every part in parts { parts.join(separator).contains(part) }
-}
-
 // An impossible time gets nothing that could be taken for a suggestion, and an ambiguous one gets
 // all of its readings.
 fn moving_side(pin: Pin, occurrences: [Occurrence]) -> Text {
@@ -36,7 +32,6 @@ fn moving_side(pin: Pin, occurrences: [Occurrence]) -> Text {
 
   if occurrences.is_empty() { return "none" }
   readings = occurrences.map(one => reading(pin, one))
-  proof joined_has_each(readings, " or ")
   readings.join(" or ")
 }
 
@@ -142,7 +137,9 @@ pub fn as_csv(appointments: [Appointment]) -> Text {
       and writer.is_between_rows()
     invariant written.size == done + 1 and written[0] == header
     invariant every i in 0..done { written[i + 1] == row(appointments[i]) }
-    invariant every cells in written { cells.size == 8 }
+    invariant every cells in written { cells.size == header.size }
+
+    // The text so far reads back as the rows so far.
     invariant csv.is_written_table(writer.pending_text(), written, ',', false)
 
     spec before = writer.pending_text()

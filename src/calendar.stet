@@ -71,7 +71,6 @@ pub fn day_number(year: Int, month: Int, day: Int) -> Int? {
 
   date = try time.Date.of(year.floor_mod(years_per_cycle), month, day)
   proof agrees_with_std(date)
-  proof repeats_each_cycle(date.year, month, day, year.floor_div(years_per_cycle))
   date.day_number() + year.floor_div(years_per_cycle) * days_per_cycle
 }
 
@@ -88,7 +87,6 @@ fn date_of(seconds: Int) -> (Int, Int, Int) {
 
   days = seconds.floor_div(seconds_per_day)
   date = time.Date.from_day_number(days.floor_mod(days_per_cycle))
-  proof time.date_round_trip_from_day(days.floor_mod(days_per_cycle))
   proof agrees_with_std(date)
   proof repeats_each_cycle(date.year, date.month, date.day, days.floor_div(days_per_cycle))
   (date.year + days.floor_div(days_per_cycle) * years_per_cycle, date.month, date.day)

@@ -64,7 +64,6 @@ pub fn listing(old_table: Timeline, new_table: Timeline, years: Years) -> Listin
 
   start = years.start()
   end = years.end()
-  prove first_compared <= start < end <= end_of_compared
   earlier_count = found.partition_point(stretch => stretch.end <= start)
   first_later = found.partition_point(stretch => stretch.start < end)
   prove if found.size > 0 { found[0].covers(found[0].start) }

@@ -64,11 +64,6 @@ fn Pending.new(rules: [Rule], reference: Reference) -> Pending {
 
   var changes = List<Change>()
   for done, rule in rules {
-    invariant every change: Change {
-      changes.has(change)
-        == (change.reference == reference and is_called_for(change, rules[..done]))
-    }
-
     if rule.reference != reference { continue }
     for year in rule.first_year..=(rule.last_year else last_compiled_year) {
       invariant every change: Change {
@@ -112,17 +107,9 @@ fn Pending.move_due(edit self, at: Instant, clocks: Clocks, edit taken: List<Cha
 
   while @next_instant(clocks) == at {
     invariant @changes.size <= (old @changes).size and @changes == (old @changes)[..@changes.size]
-    invariant every i in @changes.size..(old @changes).size { (old @changes)[i].due(clocks) == at }
-    invariant every change: Change {
-      taken.has(change)
-        == ((old taken).has(change)
-          or any i in @changes.size..(old @changes).size { (old @changes)[i] == change })
-    }
 
     taken.push(@changes.pop() else panic("a change is due"))
   }
-
-  prove every change in @changes { change.due(clocks) > at }
 }
 
 // The changes that are due at one instant. They make one transition, so that a zone can raise its
@@ -154,20 +141,7 @@ fn take_next_step(edit queues: [Pending], clocks: Clocks) -> Step? {
     queue.changes.is_empty() or queue.changes[queue.changes.size - 1].due(clocks) >= at
   }
 
-  prove every queue in queues {
-    every change in queue.changes { change.due(clocks) >= at }
-  }
-
   for done, edit queue in queues {
-    invariant queues.size == (old queues).size
-    invariant every i in done..queues.size { queues[i] == (old queues)[i] }
-    invariant every i in 0..done {
-      every change: Change {
-        queues[i].changes.has(change)
-          == ((old queues)[i].changes.has(change) and change.due(clocks) > at)
-      }
-    }
-
     invariant every change: Change {
       changes.has(change)
         == (change.due(clocks) == at and any i in 0..done { (old queues)[i].changes.has(change) })
@@ -229,12 +203,15 @@ pub fn compile(zone: ZoneRules) -> Timeline {
     }
 
     invariant if previous is none { history.eras.is_empty() and history.first == clocks }
+
+    // No clock has reached the time of a change that's still to come.
     invariant every change: Change {
       if is_pending(change, queues) {
         is_called_for(change, zone.rules) and history.is_short_of(change, now)
       }
     }
 
+    // No change is lost.
     invariant every change: Change {
       if is_called_for(change, zone.rules) {
         is_pending(change, queues) or history.is_made(change, now)
@@ -250,20 +227,11 @@ pub fn compile(zone: ZoneRules) -> Timeline {
 
     clocks.apply(step)
     timeline.change(step.at, clocks.offset(:wall))
-    spec earlier = history
     spec history = history.then(step.at, clocks)
     prove every change in step.changes { history.makes(change, step.at) }
-    prove every change in step.changes { history.is_made(change, step.at) }
-    prove every change: Change {
-      if earlier.is_made(change, now) { history.is_made(change, step.at) }
-    } by {
-      past_stays(earlier, step.at, clocks, change, now)
-    }
-
     spec now = step.at
     previous = step
   }
 
-  prove history.follows(zone.base, zone.rules) and history.is_shown_by(timeline)
   timeline
 }

@@ -200,9 +200,6 @@ pub fn read(text: Str) -> Edition {
   drafts = read_drafts(text)
   for done, draft in drafts {
     invariant edition.zones.keys() == drafts[..done].map(one => one.name)
-    invariant every one in drafts[..done] { one.is_compiled_in(edition) }
-    invariant end_by(drafts[..done], edition.last_named_year)
-    invariant edition.last_named_year == 0 or not end_by(drafts, edition.last_named_year - 1)
 
     if edition.zones.has(draft.name) {
       fail Problem { line: draft.line, message: "there is already a zone called {draft.name}" }

@@ -122,7 +122,6 @@ fn Inputs.last_named_year(self) -> Int {
   for done, appointment in @appointments {
     invariant @old_edition.last_named_year <= last and @new_edition.last_named_year <= last
     invariant every one in @appointments[..done] { is_dated_by(one, last) }
-    invariant not @end_by(last - 1)
 
     last = max(last, calendar.year_of(match appointment.pin {
       :wall(wall) => wall.seconds

@@ -58,6 +58,7 @@ pub fn read(text: Str) -> Sheet {
       return Sheet { rows, mistake: Problem { line: reader.line, message } }
     }
 
+    // The file's records, and how many have been read, counting the header.
     spec table = csv.table_of(csv.without_bom(text, true), ',')
     spec var done = 1
     prove table.size > 0 and table[1..] == csv.table_of(reader.remaining(), ',')

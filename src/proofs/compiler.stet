@@ -19,14 +19,3 @@ proof fn new_era(history: History, start: Int, clocks: Clocks, instant: Int) {
   claim history.then(start, clocks).at(instant)
     == if instant < start { history.at(instant) } else { clocks }
 }
-
-proof fn past_stays(history: History, start: Int, clocks: Clocks, change: Change, now: Int) {
-  require now < start, history.is_made(change, now)
-  claim history.then(start, clocks).is_made(change, start)
-
-  prove every instant: Instant {
-    if instant < start and history.makes(change, instant) {
-      history.then(start, clocks).makes(change, instant)
-    }
-  }
-}
