@@ -24,6 +24,7 @@
 ## Other rules that a user would notice
 - A stretch ends wherever either offset changes, so two stretches may touch.
 - A stretch that's partly in the listed years is listed whole.
+- For the default last year to list, an instant's year is taken in UTC, and a wall time's as written.
 - A zone that only one edition has is named and not compared. An appointment in it is a bad row.
 - Zone names are single words, and are matched exactly. Keywords, pins and column names may be in
   either case.

@@ -78,18 +78,52 @@ A CSV file with the columns `id`, `zone`, `pin` and `time`. Other columns are ig
 
 ## What's proved, and what's tested
 
-**Proved,** for any two transition tables:
-- The stretches cover exactly the seconds where the offsets differ. They're in order, don't overlap,
-  and have the right offsets throughout.
+The proofs are about runs that finish. They rely on what Stet's own libraries claim, as for CSV.
+
+**The clocks.** It's proved that a zone which is accepted gets a table that follows its own rules
+through 9999. Each change is made on the day that its rule names, when its clock first ticks to its
+time, and the offset changes at no other second. `src/rule_meaning.stet` spells that out.
+- The proof starts from the rules as they were read. Reading their words is only tested, by writing
+  out generated rules and reading them back.
+- That sound rules aren't refused is only tested, against a model whose clocks tick.
+
+**The stretches.** It's proved that:
+- They cover exactly the seconds where the offsets differ. They're in order, don't overlap, and have
+  the right offsets throughout.
+- Every zone that both editions have is compared, and every other gets a remark. Each stretch that
+  reaches into the listed years gets one row, and each other is counted as earlier or later.
+- The report says that the editions agree exactly if they have the same zones, with the same offsets
+  at every second from 0000 through 9999.
+- By default, the list ends one year after the last that either edition or any appointment names,
+  but not before `--from` or after 9999.
+
+That a stretch isn't split for no reason is only tested, and so is the wording of a remark, with the
+count in it.
+
+**The appointments.** It's proved that:
+- Either every row that isn't all blank becomes one appointment, in order and under its own zone's
+  tables, or the run is refused. Of the rows that were read, a refusal names each bad one and no
+  good one. If none is bad, only a mistake in the header or the CSV refuses the file.
 - A wall appointment gets every instant at which the clock shows its time, and no other. It's called
   impossible exactly if the new edition has none, and newly ambiguous as defined above.
 - An instant appointment keeps its instant, and is shifted exactly if the offsets differ there.
 - An appointment that's called unchanged has the same instants and local times in both editions.
+- Each gets one row, with its id, zone, pin, time and verdict. `old` and `new` have every reading,
+  however many, or else `none`. The output of `--csv` reads back as just those rows and the header.
 
-**Only tested:** reading the files, compiling rules into tables, giving each row its zone's tables,
-choosing which stretches to list, and writing the report. The compiler is compared with a model whose
-clocks tick a second at a time, and the whole program with Python's zoneinfo on the world's real
-rules. A run with 600 changed zones and 200,000 appointments takes about 2 seconds and 470 MB.
+Only tested are reading a time from its cell, counting the file's lines, that a sound header and CSV
+are accepted, and that the rows before a mistake in the CSV are all read.
+
+**The run.** It's proved that the report is made from the files that were named, with old and new
+the right way round, and has the parts above. Once the report is written, the exit code is 0 if
+every appointment is unchanged, and 1 if not. A refused file gives 2 and no report, and a failed
+write gives 3.
+
+**Also only tested:** writing a time or an offset as text, lining up the columns, the notes, the
+summary line, `--tables`, parsing the options and printing the error messages. Ten real zones are
+checked against saved transitions. Where the tz database's source is installed, the whole program is
+also compared with Python's zoneinfo on the world's rules. A run with 600 changed zones and 200,000
+appointments takes about 2 seconds and 470 MB.
 
 **Checked at run time:** that arithmetic doesn't overflow and indexes are in range, wherever that
 isn't proved.
