@@ -58,6 +58,11 @@ test refusal {
   "zone A\nbase +1:00\nzone A\nbase +1:00" => "3: there is already a zone called A"
 }
 
+test "a comment that ends in a lone CR doesn't hide the rule after it" {
+  expect refusal("zone A\nbase -05:00\n# Amended\rsave +01:00 on May 1 at 02:00 in 2028\r")
+    == "3: a line has to end with LF or CR LF, but this one has another kind of break in it"
+}
+
 test "a mistake in a rule is named" {
   (rule, message) = each(
     ("shift +1:00", `expected "zone", "base" or "save", but found "shift"`),
