@@ -137,7 +137,8 @@ fn rule_words(rule: Rule) -> Text {
   "{rule.part.name} {amount_words(rule.amount)} on {when}"
 }
 
-test "every rule that's written out is read back, in its own zone" (zones: List<ZoneRules>) {
+// Returns the zones' lines, and what should be read from them.
+fn write_out(zones: [ZoneRules]) -> (List<Text>, List<Draft>) {
   var lines = List<Text>(), expected = List<Draft>()
   for index, zone in zones {
     var draft = Draft { name: "Z{index}", line: lines.size + 1, base: zone.base }
@@ -153,7 +154,53 @@ test "every rule that's written out is read back, in its own zone" (zones: List<
     expected.push(draft)
   }
 
+  (lines, expected)
+}
+
+test "every rule that's written out is read back, in its own zone" (zones: List<ZoneRules>) {
+  (lines, expected) = write_out(zones)
   expect read_drafts(lines.join("\n")) == expected
+}
+
+// All that Unicode counts as the end of a line.
+table LineBreak       | chars: Str {
+  lf                  | "\n"
+  cr_lf               | "\r\n"
+  cr                  | "\r"
+  vertical_tab        | "\u{b}"
+  form_feed           | "\u{c}"
+  next_line           | "\u{85}"
+  line_separator      | "\u{2028}"
+  paragraph_separator | "\u{2029}"
+}
+
+table Comment | chars: Str {
+  absent      | ""
+  empty       | "#"
+  prose       | " # Décret\tn° 7 — 夏時間 "
+  old_rule    | " # save +01:00 on May 1 at 02:00 in 2028"
+}
+
+test "no comment or line break makes a line go unread" (
+  zones: List<ZoneRules>,
+  position: u8,
+  comment: Comment,
+  line_break: LineBreak,
+) {
+  (lines, expected) = write_out(zones + [ZoneRules { base: 0, rules: [] }])
+  odd_line = 1 + Int(position) % (lines.size - 1)
+  text =
+    lines[..odd_line].join("\n") + comment.chars + line_break.chars + lines[odd_line..].join("\n")
+  if line_break is :lf | :cr_lf {
+    expect read_drafts(text) == expected
+  } else {
+    found = read_drafts(text) catch problem {
+      expect problem.line == odd_line
+      return
+    }
+
+    expect found == expected
+  }
 }
 
 test "the first to the fourth weekday of a month are sought from its 1st, 8th, 15th and 22nd" {
