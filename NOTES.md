@@ -34,6 +34,8 @@
   makes that clock jump to the time or past it.
 - A rule is refused if one of its years lacks its date, as with February 29. So is a rule file with
   no zones, or with two of one name. Only the first mistake in the rules is named.
+- A line of rules ends with LF or CR LF. Any other line break in the middle of one, such as a lone
+  CR, is refused, even in a comment.
 - Every bad appointment row is named, up to the first mistake in the CSV itself.
 - Appointments are reported in the file's order. Ids can't be blank, but may repeat. A row with only
   blank cells is skipped.

@@ -1,5 +1,6 @@
 // Reads one edition of the rules, and compiles each of its zones. README.md has the format.
 import time
+import unicode
 import ./calendar { Amount, TimeOfDay }
 import ./compiler { Part, Reference, Rule, ZoneRules }
 import ./days { Choice, DayOfMonth, Weekday, YearlyDay }
@@ -141,9 +142,22 @@ fn Line.read_statement(edit self) -> Statement {
 // A zone as far as it has been read.
 type Draft { name: Text, line: Int, base: Amount? = none, rules: List<Rule> = [] }
 
+// Some editors start a new line at these, and some don't. So nobody can say whether what follows
+// one is a rule or the rest of a comment.
+fn has_doubtful_break(line: Str) -> Bool {
+  unicode.trim(line)
+    .char_list()
+    .any(char => char is '\r' | '\u{b}' | '\u{c}' | '\u{85}' | '\u{2028}' | '\u{2029}')
+}
+
 fn read_drafts(text: Str) -> List<Draft> {
   var drafts = List<Draft>()
   for index, whole_line in text.trim_prefix("\u{feff}").lines() {
+    if has_doubtful_break(whole_line) {
+      message = "a line has to end with LF or CR LF, but this one has another kind of break in it"
+      fail Problem { line: index + 1, message }
+    }
+
     var line = Line { number: index + 1, words: whole_line.cut('#').0.words().list() }
     if line.is_finished() { continue }
     statement = line.read_statement()

@@ -63,6 +63,11 @@ test "a comment that ends in a lone CR doesn't hide the rule after it" {
     == "3: a line has to end with LF or CR LF, but this one has another kind of break in it"
 }
 
+test "a page break, or a spare CR at the end of a line, hides nothing and is skipped" {
+  expect refusal("zone A # first\r\r\n\u{c}\n\u{c}# Page 2\u{2028}\nbase -05:00 # last\r")
+    == "accepted"
+}
+
 test "a mistake in a rule is named" {
   (rule, message) = each(
     ("shift +1:00", `expected "zone", "base" or "save", but found "shift"`),
@@ -194,12 +199,7 @@ test "no comment or line break makes a line go unread" (
   if line_break is :lf | :cr_lf {
     expect read_drafts(text) == expected
   } else {
-    found = read_drafts(text) catch problem {
-      expect problem.line == odd_line
-      return
-    }
-
-    expect found == expected
+    expect refusal(text).starts_with("{odd_line}: a line has to end with LF or CR LF")
   }
 }
 
