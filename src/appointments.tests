@@ -30,6 +30,17 @@ test "a spreadsheet's export is read, whatever its other columns and their order
   expect found[0].outcome.after[0].instant == 60 - 3600
 }
 
+test "other columns are ignored even if they share a name" {
+  others = each("name,name", "Notes,notes", " , ")
+  expect refusals("id,zone,pin,time,{others}\na,A,wall,2028-01-01 10:00,x,y\n").is_empty()
+}
+
+test "a row of blank cells is skipped, however many it has and wherever it stands" {
+  var lines: List<Text> = ["id,zone,pin,time", "a,A,wall,2028-01-01 10:00"]
+  lines.insert(each(0..3), each(" ", ",", ",,,", ",,,,,"))
+  expect read(lines.join("\n")).map(one => one.id) == ["a"]
+}
+
 test "rows that share an id are each kept" {
   row = "a,A,wall,2028-01-01 10:00\n"
   expect read("id,zone,pin,time\n{row}{row}").size == 2
