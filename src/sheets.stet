@@ -1,5 +1,6 @@
 // Reads the rows of the appointments file, without looking at what their cells mean.
 import csv
+import system
 import ./problems { Problem }
 
 // The cells that an appointment needs, as they were written, and the line on which they start.
@@ -42,11 +43,39 @@ pub spec fn has_every_row(rows: [Row], text: [u8]) -> Bool {
   table.size > 0 and are_copies(rows, table[0], table[1..])
 }
 
+// The records of `text` as RFC 4180 reads it, apart from those that are all blank.
+spec fn filled_records(text: [u8]) -> List<List<List<u8>>> {
+  csv.table_of(csv.without_bom(text, true), ',').filter(record => is_filled(record))
+}
+
+// True if the heading at `index` reads as `column`, and no other does.
+spec fn is_only_place(index: Int, column: [u8], header: [List<u8>]) -> Bool {
+  0 <= index < header.size
+    and every i in 0..header.size { (header[i].trim().lower_ascii() == column) == (i == index) }
+}
+
+spec fn has_once(header: [List<u8>], column: [u8]) -> Bool {
+  any index: Int { is_only_place(index, column, header) }
+}
+
+// True if `text` is CSV, and leaves no doubt about which cell of a row is which.
+spec fn is_sound(text: [u8]) -> Bool {
+  records = filled_records(text)
+  csv.is_table(csv.without_bom(text, true), ',', system.no_limit)
+    and records.size > 0
+    and has_once(records[0], "id")
+    and has_once(records[0], "zone")
+    and has_once(records[0], "pin")
+    and has_once(records[0], "time")
+    and every record in records { record.size == records[0].size }
+}
+
 fn cell(reader: csv.Reader, column: Str) -> Text {
   reader.get(column) else panic("the header was checked")
 }
 
 pub fn read(text: Str) -> Sheet {
+  claim (result.mistake is none) == is_sound(text)
   claim if result.mistake is none { has_every_row(result.rows, text) }
 
   var rows = List<Row>()
