@@ -38,7 +38,8 @@
   CR, is refused, even in a comment.
 - Every bad appointment row is named, up to the first mistake in the CSV itself.
 - Appointments are reported in the file's order. Ids can't be blank, but may repeat. A row with only
-  blank cells is skipped.
+  blank cells is skipped, even above the header. Every other row has to be as wide as the header.
+- Each of the four columns has to be there just once. Other columns may share a name.
 - An appointment's time may have seconds, and after them `.000`. Any other fraction, 24:00 and a leap
   second are refused, and not rounded. A wall time can't have an offset.
 - An instant is never ambiguous or impossible, even if its new local time is one that's repeated.

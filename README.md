@@ -103,7 +103,9 @@ count in it.
 **The appointments.** It's proved that:
 - Either every row that isn't all blank becomes one appointment, in order and under its own zone's
   tables, or the run is refused. Of the rows that were read, a refusal names each bad one and no
-  good one. If none is bad, only a mistake in the header or the CSV refuses the file.
+  good one.
+- A text with no bad row is refused only if it isn't CSV, if its header doesn't have each of the
+  four columns once, or if a row that isn't all blank has more or fewer cells than the header.
 - A wall appointment gets every instant at which the clock shows its time, and no other. It's called
   impossible exactly if the new edition has none, and newly ambiguous as defined above.
 - An instant appointment keeps its instant, and is shifted exactly if the offsets differ there.
@@ -111,8 +113,8 @@ count in it.
 - Each gets one row, with its id, zone, pin, time and verdict. `old` and `new` have every reading,
   however many, or else `none`. The output of `--csv` reads back as just those rows and the header.
 
-Only tested are reading a time from its cell, counting the file's lines, that a sound header and CSV
-are accepted, and that the rows before a mistake in the CSV are all read.
+Only tested are reading a time from its cell, counting the file's lines, and that the rows before a
+mistake in the CSV are all read.
 
 **The run.** It's proved that the report is made from the files that were named, with old and new
 the right way round, and has the parts above. Once the report is written, the exit code is 0 if

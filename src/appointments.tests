@@ -51,7 +51,7 @@ test "a header with no rows is no appointments" { expect read("id,zone,pin,time\
 test "a file without its header is refused" {
   expect refusals("") == [`1: the header has no column "id"`]
   expect refusals("id,zone,time\n") == [`1: the header has no column "pin"`]
-  expect refusals("id,zone,pin,time,Time\n").size == 1
+  expect refusals("id,zone,pin,time,Time\n") == [`1: the header has more than one column "time"`]
 }
 
 test "every bad row is named" {

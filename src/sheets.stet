@@ -9,12 +9,39 @@ pub data Row { line: Int, id: Text, zone: Text, pin: Text, time: Text }
 // Nothing is read past a mistake in the header or in the CSV itself, such as a stray quote.
 pub data Sheet { rows: List<Row>, mistake: Problem? }
 
-const columns: List<Text> = ["id", "zone", "pin", "time"]
-
 spec fn is_filled(record: [List<u8>]) -> Bool {
   any value in record {
     any char in utf8_chars(value) { not is_blank_char(char) }
   }
+}
+
+// The records of `text` as RFC 4180 reads it, apart from those that are all blank.
+spec fn filled_records(text: [u8]) -> List<List<List<u8>>> {
+  csv.table_of(text, ',').filter(record => is_filled(record))
+}
+
+spec fn is_csv(text: [u8]) -> Bool { csv.is_table(text, ',', system.no_limit) }
+
+// True if the heading at `index` reads as `column`, and no other does.
+spec fn is_only_place(index: Int, column: [u8], header: [List<u8>]) -> Bool {
+  0 <= index < header.size
+    and every i in 0..header.size { (header[i].trim().lower_ascii() == column) == (i == index) }
+}
+
+spec fn has_once(header: [List<u8>], column: [u8]) -> Bool {
+  any index: Int { is_only_place(index, column, header) }
+}
+
+// True if `text` is CSV, and leaves no doubt about which cell of a row is which.
+spec fn is_sound(text: [u8]) -> Bool {
+  records = filled_records(text)
+  is_csv(text)
+    and records.size > 0
+    and has_once(records[0], "id")
+    and has_once(records[0], "zone")
+    and has_once(records[0], "pin")
+    and has_once(records[0], "time")
+    and every record in records { record.size == records[0].size }
 }
 
 // True if `value` is what the record has under a heading that reads as `column`.
@@ -31,97 +58,100 @@ spec fn is_copy(row: Row, header: [List<u8>], record: [List<u8>]) -> Bool {
     and is_under(row.time, "time", header, record)
 }
 
-// True if `rows` has one row for each of these records that isn't all blank, in their order.
-spec fn are_copies(rows: [Row], header: [List<u8>], records: [List<List<u8>>]) -> Bool {
-  filled = records.filter(record => is_filled(record))
-  rows.size == filled.size and every i in 0..rows.size { is_copy(rows[i], header, filled[i]) }
-}
-
-// True if `rows` leaves out nothing that's under the header of `text`, as RFC 4180 reads it.
+// True if `rows` leaves out nothing that's under the header of `text`, and keeps its order.
 pub spec fn has_every_row(rows: [Row], text: [u8]) -> Bool {
-  table = csv.table_of(csv.without_bom(text, true), ',')
-  table.size > 0 and are_copies(rows, table[0], table[1..])
+  records = filled_records(csv.without_bom(text, true))
+  records.size == rows.size + 1
+    and every i in 0..rows.size { is_copy(rows[i], records[0], records[i + 1]) }
 }
 
-// The records of `text` as RFC 4180 reads it, apart from those that are all blank.
-spec fn filled_records(text: [u8]) -> List<List<List<u8>>> {
-  csv.table_of(csv.without_bom(text, true), ',').filter(record => is_filled(record))
+// Moves to the next row that isn't all blank, such as the rows of commas that spreadsheets leave.
+fn next_filled(edit reader: csv.Reader) -> Bool {
+  proved require is_plain(reader)
+  spec before = (old reader).remaining()
+  claim if succeeds {
+    is_plain(reader) and is_csv(reader.remaining()) == is_csv(before)
+  }
+
+  claim if fails { not is_csv(before) }
+  claim if succeeds and not result { is_csv(before) and filled_records(before).is_empty() }
+  claim if succeeds and result {
+    filled_records(before) == [reader.row] + filled_records(reader.remaining())
+  }
+
+  loop {
+    invariant is_plain(reader) and is_csv(reader.remaining()) == is_csv(before)
+    invariant filled_records(reader.remaining()) == filled_records(before)
+
+    has_row = reader.next() catch error {
+      fail Problem { line: error.line, message: "{error.kind.message()}" }
+    }
+
+    if not has_row { return false }
+    if not reader.row.all(value => value.is_blank()) { return true }
+  }
 }
 
-// True if the heading at `index` reads as `column`, and no other does.
-spec fn is_only_place(index: Int, column: [u8], header: [List<u8>]) -> Bool {
-  0 <= index < header.size
-    and every i in 0..header.size { (header[i].trim().lower_ascii() == column) == (i == index) }
+// True if the reader takes any CSV, with rows of any width.
+spec fn is_plain(reader: csv.Reader) -> Bool {
+  reader.separator_byte() == ','
+    and not reader.is_exact()
+    and not reader.has_failed()
+    and reader.names.size == 0
+    and reader.max_cells == system.no_limit
 }
 
-spec fn has_once(header: [List<u8>], column: [u8]) -> Bool {
-  any index: Int { is_only_place(index, column, header) }
-}
+fn find_column(header: [Text], column: Str, line: Int) -> Int {
+  claim succeeds == has_once(header, column)
+  claim if succeeds { is_only_place(result, column, header) }
 
-// True if `text` is CSV, and leaves no doubt about which cell of a row is which.
-spec fn is_sound(text: [u8]) -> Bool {
-  records = filled_records(text)
-  csv.is_table(csv.without_bom(text, true), ',', system.no_limit)
-    and records.size > 0
-    and has_once(records[0], "id")
-    and has_once(records[0], "zone")
-    and has_once(records[0], "pin")
-    and has_once(records[0], "time")
-    and every record in records { record.size == records[0].size }
-}
+  names = header.map(heading => heading.trim().lower_ascii())
+  index = names.find_where(name => name == column)
+    else fail Problem { line, message: "the header has no column \"{column}\"" }
+  if names[index + 1..].has(column) {
+    fail Problem { line, message: "the header has more than one column \"{column}\"" }
+  }
 
-fn cell(reader: csv.Reader, column: Str) -> Text {
-  reader.get(column) else panic("the header was checked")
+  index
 }
 
 pub fn read(text: Str) -> Sheet {
-  claim (result.mistake is none) == is_sound(text)
+  claim (result.mistake is none) == is_sound(csv.without_bom(text, true))
   claim if result.mistake is none { has_every_row(result.rows, text) }
 
-  var rows = List<Row>()
+  // A named reader won't do, since it judges the columns and the rows that are to be ignored.
+  var reader = csv.reader(text, ','), rows = List<Row>()
   {
-    var reader = csv.named_reader(text, ',')
-    reader.rename_columns(name => name.trim().lower_ascii())
-    if columns.first_where(column => not reader.names.has(column)) is some(missing) {
-      message = "the header has no column \"{missing}\""
-      return Sheet { rows, mistake: Problem { line: reader.line, message } }
-    }
+    header: List<Text> = if next_filled(edit reader) { copy reader.row } else { [] }
+    id = find_column(header, "id", reader.line)
+    zone = find_column(header, "zone", reader.line)
+    pin = find_column(header, "pin", reader.line)
+    time = find_column(header, "time", reader.line)
 
-    // The file's records, and how many have been read, counting the header.
-    spec table = csv.table_of(csv.without_bom(text, true), ',')
-    spec var done = 1
-    prove table.size > 0 and table[1..] == csv.table_of(reader.remaining(), ',')
-    prove reader.names.size == table[0].size
-      and every i in 0..reader.names.size { reader.names[i] == table[0][i].trim().lower_ascii() }
-    while reader.next() {
-      invariant 1 <= done <= table.size and table[done..] == csv.table_of(reader.remaining(), ',')
-      invariant not reader.is_exact() and reader.separator_byte() == ','
-      invariant reader.names.size == table[0].size
-        and every i in 0..reader.names.size { reader.names[i] == table[0][i].trim().lower_ascii() }
-      invariant are_copies(rows, table[0], table[1..done])
+    spec records = filled_records(csv.without_bom(text, true))
+    while next_filled(edit reader) {
+      invariant is_plain(reader)
+      invariant is_csv(reader.remaining()) == is_csv(csv.without_bom(text, true))
+      invariant rows.size < records.size
+        and records[rows.size + 1..] == filled_records(reader.remaining())
+      invariant every i in 0..=rows.size { records[i].size == header.size }
+      invariant every i in 0..rows.size { is_copy(rows[i], records[0], records[i + 1]) }
 
-      spec record = table[done]
-      prove reader.row.size == record.size
-        and every i in 0..record.size { reader.row[i] == record[i] }
-      prove table[1..done + 1] == table[1..done] + [record]
-      spec done += 1
-
-      // Spreadsheets leave rows of nothing but commas.
-      if reader.row.all(value => value.is_blank()) { continue }
-      row = Row {
-        line: reader.line,
-        id: cell(reader, "id"),
-        zone: cell(reader, "zone"),
-        pin: cell(reader, "pin"),
-        time: cell(reader, "time"),
+      cells = reader.row
+      if cells.size != header.size {
+        fail Problem { line: reader.line, message: "{csv.ErrorKind.wrong_cell_count.message()}" }
       }
 
-      prove is_filled(record)
-      prove is_copy(row, table[0], record)
-      rows.push(row)
+      rows.push(Row {
+        line: reader.line,
+        id: cells[id],
+        zone: cells[zone],
+        pin: cells[pin],
+        time: cells[time],
+      })
     }
-  } catch csv.ParseError(error) {
-    return Sheet { rows, mistake: Problem { line: error.line, message: "{error.kind.message()}" } }
+  } catch mistake {
+    return Sheet { rows, mistake }
   }
 
   Sheet { rows, mistake: none }
