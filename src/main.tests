@@ -139,6 +139,18 @@ test "bad rows are all named, and nothing else is printed" with scenarios {
   })
 }
 
+test "a row that isn't UTF-8 is named" with scenarios {
+  with_examples(() => {
+    row = "a,Asia/Tokyo,wall,2028-01-01 10:00"
+    write_file("bad", concat([
+      "id,zone,pin,time,who\n{row},Ann\n{row},Jos",
+      [0xe9],
+      "\n{row},Bo\n",
+    ]))
+    expect run_command("old new bad") == refused("bad:3: this line isn't UTF-8 text")
+  })
+}
+
 test "--csv prints only the appointments, with their ids intact" with scenarios {
   with_examples(() => {
     write_file("one", "id,zone,pin,time\n\"Ann, 007\",America/New_York,wall,2028-03-12 02:00\n")
