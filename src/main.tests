@@ -151,6 +151,33 @@ test "a row that isn't UTF-8 is named" with scenarios {
   })
 }
 
+type Position = Int where 0 <= it <= 500
+
+test "whichever byte of a file is damaged, a refusal says where to look" (
+  is_rules: Bool,
+  position: Position,
+  byte: u8,
+) with scenarios {
+  var bytes = if is_rules { copy old_rules } else { copy example_appointments }
+  at = position % bytes.size
+  bytes[at] = byte
+  with_examples(() => {
+    write_file("bad", bytes)
+    outcome = run_command(if is_rules { "bad new" } else { "old new bad" })
+    expect outcome.exit_code <= 2 and (outcome.exit_code == 2) == (outcome.stderr != "")
+    for message in outcome.stderr.lines() {
+      expect message.strip_prefix("zonediff: bad:") is some(rest)
+        and rest.cut(':').0.to_int() is not none
+    }
+
+    // The examples are ASCII, so such a byte is never part of a character.
+    if byte >= 0x80 {
+      line = 1 + bytes[..at].count(one => one == '\n')
+      expect outcome == refused("bad:{line}: this line isn't UTF-8 text")
+    }
+  })
+}
+
 test "--csv prints only the appointments, with their ids intact" with scenarios {
   with_examples(() => {
     write_file("one", "id,zone,pin,time\n\"Ann, 007\",America/New_York,wall,2028-03-12 02:00\n")
