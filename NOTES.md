@@ -36,6 +36,7 @@
   no zones, or with two of one name. Only the first mistake in the rules is named.
 - A line of rules ends with LF or CR LF. Any other line break in the middle of one, such as a lone
   CR, is refused, even in a comment.
+- A file that isn't all UTF-8 is refused, and only the first line that isn't is named.
 - Every bad appointment row is named, up to the first mistake in the CSV itself.
 - Appointments are reported in the file's order. Ids can't be blank, but may repeat. A row with only
   blank cells is skipped, even above the header. Every other row has to be as wide as the header.

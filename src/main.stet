@@ -48,10 +48,16 @@ fn bad_lines(file: cli.File, problems: [Problem]) -> BadInput {
 
 fn read_text(file: cli.File) -> Text {
   claim if succeeds {
-    any io.read_text(path, _) returned text { path == file.path() and text == result }
+    any io.read(path, _) returned bytes { path == file.path() and bytes == result.bytes }
   }
 
-  io.read_text(file.path()) catch e { fail BadInput { messages: ["{e.unquoted()}"] } }
+  bytes = io.read(file.path()) catch e { fail BadInput { messages: ["{e.unquoted()}"] } }
+  if bytes.find_invalid_utf8() is some(at) {
+    line = 1 + bytes[..at].count(byte => byte == '\n')
+    fail bad_lines(file, [Problem { line, message: "this line isn't UTF-8 text" }])
+  }
+
+  bytes.into_text() else panic("it's all UTF-8")
 }
 
 spec fn is_read_from(edition: Edition, file: cli.File) -> Bool {
