@@ -62,6 +62,15 @@ test "a change at a time that the clock never reaches is refused" {
   }
 }
 
+test "a jump isn't blamed only on a line that moves nothing" {
+  same_base = Rule { ..spring, part: :base, amount: -5 * hour }
+  skipped = Rule { ..spring, line: 3, amount: 0, time_of_day: 3 * hour }
+  expect transitions([same_base, Rule { ..spring, line: 2 }, skipped]) fails Problem {
+    line: 3,
+    message: "in 2027, lines 1 and 2 make the clock jump to or past this time",
+  }
+}
+
 test "it's refused even if the clock is later put back over that time" {
   skipped = Rule { ..spring, line: 2, time_of_day: 2 * hour + 60 }
   put_back = Rule { ..spring, line: 3, amount: -hour, time_of_day: 3 * hour + 60 }
