@@ -71,6 +71,30 @@ test "a jump isn't blamed only on a line that moves nothing" {
   }
 }
 
+type References = List<Reference> where 1 <= it.size <= 5
+
+test "the line that makes a jump is named, whatever else is due at that moment" (
+  references: References,
+  position: u8,
+  moved: Part,
+) {
+  // Each rule is due at 07:00 in UTC, and all but one leave their part as it is.
+  mover = Int(position) % references.size
+  var rules = List<Rule>()
+  for index, reference in references {
+    part = if index == mover { moved } else if moved is :base { Part.save } else { Part.base }
+    amount = (if part is :base { -5 * hour } else { 0 }) + if index == mover { hour } else { 0 }
+    time_of_day = if reference is :utc { 7 * hour } else { 2 * hour }
+    rules.push(Rule { ..spring, line: index + 1, part, amount, reference, time_of_day })
+  }
+
+  rules.push(Rule { ..spring, line: 9, time_of_day: 3 * hour })
+  expect transitions(rules) fails Problem { line: 9, .. }
+  _ = transitions(rules) catch problem {
+    expect problem.message.replace(",", "").words().has("{mover + 1}")
+  }
+}
+
 test "it's refused even if the clock is later put back over that time" {
   skipped = Rule { ..spring, line: 2, time_of_day: 2 * hour + 60 }
   put_back = Rule { ..spring, line: 3, amount: -hour, time_of_day: 3 * hour + 60 }
