@@ -157,6 +157,13 @@ fn clash(change: Change, reason: Str) -> Problem {
   Problem { line: change.line, message: "in {calendar.year_of(change.reading)}, {reason}" }
 }
 
+// A step's changes are made together, so all of their lines are named.
+fn Step.overtaking_reason(self) -> Text {
+  lines = @changes.map(change => change.line).sorted().map(line => "{line}")
+  subject = if lines is [only] { "line {only} makes" } else { "lines {lines.join(" and ")} make" }
+  "{subject} the clock jump to or past this time"
+}
+
 fn Clocks.apply(edit self, step: Step) {
   claim if succeeds {
     every change in step.changes { @amount_of(change.part) == change.amount }
@@ -219,10 +226,7 @@ pub fn compile(zone: ZoneRules) -> Timeline {
     }
 
     if previous is some(jump) and step.at <= jump.at {
-      fail clash(
-        step.changes[0],
-        "line {jump.changes[0].line} makes the clock jump to or past this time",
-      )
+      fail clash(step.changes[0], jump.overtaking_reason())
     }
 
     clocks.apply(step)

@@ -90,9 +90,7 @@ test "the line that makes a jump is named, whatever else is due at that moment" 
 
   rules.push(Rule { ..spring, line: 9, time_of_day: 3 * hour })
   expect transitions(rules) fails Problem { line: 9, .. }
-  _ = transitions(rules) catch problem {
-    expect problem.message.replace(",", "").words().has("{mover + 1}")
-  }
+  _ = transitions(rules) catch problem { expect problem.message.words().has("{mover + 1}") }
 }
 
 test "it's refused even if the clock is later put back over that time" {
