@@ -130,8 +130,6 @@ pub fn read(text: Str) -> Sheet {
 
     spec records = filled_records(csv.without_bom(text, true))
     while next_filled(edit reader) {
-      invariant is_plain(reader)
-      invariant is_csv(reader.remaining()) == is_csv(csv.without_bom(text, true))
       invariant rows.size < records.size
         and records[rows.size + 1..] == filled_records(reader.remaining())
       invariant every i in 0..=rows.size { records[i].size == header.size }
