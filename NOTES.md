@@ -11,6 +11,16 @@
   the stretches in a range of years are listed. The report says how many it left out.
 - **The spec gives no file formats.** The rules are lines of plain English, and the appointments
   are CSV. The tz database's own source format isn't read.
+- **Should rules that start too late get a warning?** A zone has no saving before its first change.
+  If both editions of a southern zone start `from 2028`, the summer that began in 2027 is missing,
+  and a March 2028 appointment is *unchanged* even if the new edition ends that summer sooner. Only
+  README.md warns of it, since a zone that really starts saving in 2028 is written the same way.
+- **Should other encodings be read?** One Windows-1252 accent refuses the file, even in a column
+  that's ignored. Guessing the encoding would accept it, but could change an id.
+- **Should `--csv` be safe for a spreadsheet?** An id such as `=1+1` is written as it came, so that
+  a program can match it, and a spreadsheet would run it. Marking it would change the id.
+- **Should a placeholder date lengthen the list?** One appointment on 9999-12-31 makes the default
+  list run through 9999, which is 300 MB for 600 changed zones. `--through` cuts it short.
 
 ## Rules that must always hold
 1. The stretches cover exactly the seconds at which the two editions' offsets differ.
@@ -24,6 +34,8 @@
 ## Other rules that a user would notice
 - A stretch ends wherever either offset changes, so two stretches may touch.
 - A stretch that's partly in the listed years is listed whole.
+- The stretches stop at the end of 9999 in UTC. An appointment that falls after that still gets its
+  verdict, so it can be shifted though the editions are said to agree.
 - For the default last year to list, an instant's year is taken in UTC, and a wall time's as written.
 - A zone that only one edition has is named and not compared. An appointment in it is a bad row.
 - Zone names are single words, and are matched exactly. Keywords, pins and column names may be in
@@ -33,7 +45,7 @@
 - A change is made the first time that its clock ticks to its time. It's refused if another change
   makes that clock jump to the time or past it.
 - A rule is refused if one of its years lacks its date, as with February 29. So is a rule file with
-  no zones, or with two of one name. Only the first mistake in the rules is named.
+  no zones, or with two of one name. Only one mistake in the rules is named.
 - A line of rules ends with LF or CR LF. Any other line break in the middle of one, such as a lone
   CR, is refused, even in a comment.
 - A file that isn't all UTF-8 is refused, and only the first line that isn't is named.

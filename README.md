@@ -1,7 +1,8 @@
 # zonediff
 
 Compiles two editions of time zone rules into transitions, lists the stretches where they disagree,
-and shows which appointments the new edition moves. It only reads the files that it's given.
+and shows which appointments the new edition moves. It only reads the files that it's given,
+which have to be UTF-8.
 
     stet build -o tmp/zonediff
     tmp/zonediff examples/old.rules examples/new.rules examples/appointments.csv
@@ -83,8 +84,8 @@ The proofs are about runs that finish. They rely on what Stet's own libraries cl
 **The clocks.** It's proved that a zone which is accepted gets a table that follows its own rules
 through 9999. Each change is made on the day that its rule names, when its clock first ticks to its
 time, and the offset changes at no other second. `src/rule_meaning.stet` spells that out.
-- The proof starts from the rules as they were read. Reading their words is only tested, by writing
-  out generated rules and reading them back.
+- The proof starts from the rules as they were read. Reading their lines, comments and words is only
+  tested, by writing out generated rules and reading them back.
 - That sound rules aren't refused is only tested, against a model whose clocks tick.
 
 **The stretches.** It's proved that:
