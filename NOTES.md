@@ -1,26 +1,10 @@
 # Notes
 
 ## Open questions about the spec
-- **A time that's impossible in both editions.** The spec's four verdicts have no "still
-  impossible". It's reported as *now impossible*, with a note, since *unchanged* would hide it.
-- **A time that was impossible or ambiguous, and now happens once.** It's reported as *shifted*,
-  with a note, since somebody must have guessed at its instant before.
-- **A time that's ambiguous in both editions.** It's *unchanged* if it has the same instants in
-  both, and otherwise *shifted*. A note says that it's still ambiguous.
-- **Yearly rules may disagree forever.** The editions are compared through the year 9999, but only
-  the stretches in a range of years are listed. The report says how many it left out.
-- **The spec gives no file formats.** The rules are lines of plain English, and the appointments
-  are CSV. The tz database's own source format isn't read.
 - **Should rules that start too late get a warning?** A zone has no saving before its first change.
   If both editions of a southern zone start `from 2028`, the summer that began in 2027 is missing,
   and a March 2028 appointment is *unchanged* even if the new edition ends that summer sooner. Only
   README.md warns of it, since a zone that really starts saving in 2028 is written the same way.
-- **Should other encodings be read?** One Windows-1252 accent refuses the file, even in a column
-  that's ignored. Guessing the encoding would accept it, but could change an id.
-- **Should `--csv` be safe for a spreadsheet?** An id such as `=1+1` is written as it came, so that
-  a program can match it, and a spreadsheet would run it. Marking it would change the id.
-- **Should a placeholder date lengthen the list?** One appointment on 9999-12-31 makes the default
-  list run through 9999, which is 300 MB for 600 changed zones. `--through` cuts it short.
 
 ## Rules that must always hold
 1. The stretches cover exactly the seconds at which the two editions' offsets differ.
@@ -30,13 +14,26 @@
 5. If I'm told that an appointment is unchanged, neither its instant nor its local time has moved.
 6. Every appointment is reported once, or else the run is refused and I'm told which row is wrong.
 7. The clocks change on the day and at the time that the rules say.
+8. An appointment in 9999 never lengthens the list of stretches, and its verdict is as true as any
+   other's.
 
 ## Other rules that a user would notice
+- A time that's impossible in both editions is *now impossible*, with a note.
+- A time that was impossible or ambiguous, and now happens once, is *shifted*, with a note.
+- A time that's ambiguous in both editions is *unchanged* if it has the same instants in both, and
+  otherwise *shifted*. A note says that it's still ambiguous.
+- The editions are compared through the year 9999, but only the stretches in a range of years are
+  listed. The report says how many it left out.
+- The rules are lines of plain English, and the appointments are CSV. The tz database's own source
+  format isn't read.
+- `--csv` writes ids exactly as they came, even one such as `=1+1`.
 - A stretch ends wherever either offset changes, so two stretches may touch.
 - A stretch that's partly in the listed years is listed whole.
 - The stretches stop at the end of 9999 in UTC. An appointment that falls after that still gets its
   verdict, so it can be shifted though the editions are said to agree.
 - For the default last year to list, an instant's year is taken in UTC, and a wall time's as written.
+  An appointment in 9999 or later doesn't count toward it, but keeps its row, and counts in the
+  summary and the exit code. A rule that names 9999 does count.
 - A zone that only one edition has is named and not compared. An appointment in it is a bad row.
 - Zone names are single words, and are matched exactly. Keywords, pins and column names may be in
   either case.
@@ -48,7 +45,8 @@
   no zones, or with two of one name. Only one mistake in the rules is named.
 - A line of rules ends with LF or CR LF. Any other line break in the middle of one, such as a lone
   CR, is refused, even in a comment.
-- A file that isn't all UTF-8 is refused, and only the first line that isn't is named.
+- A file that isn't all UTF-8 is refused, and only the first line that isn't is named. No other
+  encoding is guessed at, even in a column that's ignored.
 - Every bad appointment row is named, up to the first mistake in the CSV itself.
 - Appointments are reported in the file's order. Ids can't be blank, but may repeat. A row with only
   blank cells is skipped, even above the header. Every other row has to be as wide as the header.
