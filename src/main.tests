@@ -221,3 +221,31 @@ test "a time that the new rules repeat twice is reported with all three instants
       .contains(",newly ambiguous,2028-05-01T00:30:00Z,{instants},")
   })
 }
+
+// Sydney's rules from one year on, with a summer that ends in this month.
+fn sydney(first_year: Int, month: Str) -> Text {
+  """
+    zone Australia/Sydney
+      base +10:00
+      save +01:00 on the first Sunday in October at 02:00 from {first_year}
+      save +00:00 on the first Sunday in {month} at 03:00 from {first_year}
+
+    """
+}
+
+const scan = "id,zone,pin,time\nscan,Australia/Sydney,wall,2028-03-20 09:00\n"
+
+fn sydney_starts_late(edition: Str) -> Text {
+  "the {edition} edition starts \"Australia/Sydney\" too late: in 2028, a line ends a saving that "
+    + "no line began, so start the rules earlier or, if there really was no saving to end, start "
+    + "that line later"
+}
+
+test "an appointment in a summer that no line began is refused" with scenarios {
+  with_examples(() => {
+    write_file("old", sydney(2028, "April"))
+    write_file("new", sydney(2028, "March"))
+    write_file("booked", scan)
+    expect run_command("old new booked") == refused("booked:2: {sydney_starts_late("old")}")
+  })
+}
