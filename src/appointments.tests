@@ -1,16 +1,17 @@
 import csv
+import time
 import ./calendar { WallTime }
+import ./compiler { Part, Reference }
 
-fn read(text: Str) -> List<Appointment> {
-  assess_all(
-    text,
-    editions.read("zone A\nbase +00:00\nzone Gone\nbase +00:00"),
-    editions.read("zone A\nbase +01:00\nzone Added\nbase +00:00"),
-  )
+const plain_old = "zone A\nbase +00:00\nzone Gone\nbase +00:00"
+const plain_new = "zone A\nbase +01:00\nzone Added\nbase +00:00"
+
+fn read(text: Str, old_rules: Str = plain_old, new_rules: Str = plain_new) -> List<Appointment> {
+  assess_all(text, editions.read(old_rules), editions.read(new_rules))
 }
 
-fn refusals(text: Str) -> List<Text> {
-  _ = read(text) catch BadRows(bad) {
+fn refusals(text: Str, old_rules: Str = plain_old, new_rules: Str = plain_new) -> List<Text> {
+  _ = read(text, old_rules, new_rules) catch BadRows(bad) {
     return bad.problems.map(problem => "{problem.line}: {problem.message}")
   }
 
@@ -105,4 +106,83 @@ test "a mistake in the CSV refuses the good rows before it too" {
   row = "a,A,wall,2028-01-01 10:00\n"
   expect refusals("id,zone,pin,time\n{row}\"{row}{row}")
     == ["3: {csv.ErrorKind.unclosed_quote.message()}"]
+}
+
+// A zone's story is drawn in the order of time, and its rules are written from that. So the test
+// knows which change is the earliest, and its year, without reading any rule.
+const hour = 3600
+
+// The changes crowd around New Year, where clocks disagree about their order and their year.
+const story_start = calendar.start_of_year(2028) - 8 * hour
+
+table Pause   | seconds: Int {
+  short       | 4 * hour
+  long        | 8 * hour
+  half_a_year | 183 * 24 * hour
+}
+
+type Hours = Int where -1 <= it <= 1
+type BaseHours = Int where -12 <= it <= 12
+
+// `rank` decides where its line stands.
+data Event { pause: Pause, part: Part, hours: Hours, reference: Reference, rank: u8 }
+type Events = List<Event> where it.size <= 5
+data Story { base_hours: BaseHours, events: Events }
+
+fn Story.rules(self) -> Text {
+  first_base = @base_hours * hour
+  var now = story_start, base = first_base, save = 0, lines = List<(u8, Text)>()
+  for event in @events {
+    now += event.pause.seconds
+    shown = now + [base + save, base, 0][Int(event.reference)]
+    date = time.Date.from_day_number(shown / (24 * hour))
+    day = "{time.month_names[date.month - 1]} {date.day}"
+    when = "{day} at {shown / hour % 24}:00 {event.reference.name} in {date.year}"
+    amount = event.hours * hour + if event.part is :base { first_base } else { 0 }
+    lines.push((event.rank, "{event.part.name} {calendar.offset_text(amount)} on {when}\n"))
+    if event.part is :base { base = amount } else { save = amount }
+  }
+
+  "base {calendar.offset_text(first_base)}\n" + lines.sorted().map(line => line.1).join("")
+}
+
+fn Story.late_year(self) -> Int? {
+  first = try @events.find_where(event => event.part is :save)
+  if @events[first].hours != 0 { return none }
+  instant = story_start + @events[..first + 1].sum(event => event.pause.seconds)
+  time.Date.from_day_number(instant / (24 * hour)).year
+}
+
+// The pin and the time of each kind of appointment, at a year's first second and at its last.
+fn ends_of_year(year: Int) -> List<Text> {
+  [
+    "wall,{year}-01-01 00:00",
+    "wall,{year}-12-31 23:59:59",
+    "instant,{year - 1}-12-31T19:00-05:00",
+    "instant,{year + 1}-01-01T10:59:59+11:00",
+  ]
+}
+
+test "a row is refused just if an edition starts its zone late, in its year or after" (
+  old_story: Story,
+  new_story: Story,
+) {
+  late_years = [("old", old_story.late_year()), ("new", new_story.late_year())]
+  var rows: List<Text> = ["id,zone,pin,time"], expected = List<Text>()
+  for year in 2026..=2031 {
+    blamed = late_years.first_where(one => one.1 is some(late) and year <= late)
+    for pinned in ends_of_year(year) {
+      rows.append(["b,B,{pinned}", "a,A,{pinned}"])
+      if blamed is some((edition, some(late))) {
+        expected.push("{rows.size}: the {edition} edition starts \"A\" too late: in {late}")
+      }
+    }
+  }
+
+  found = refusals(
+    rows.join("\n"),
+    "zone A\n{old_story.rules()}zone B\nbase +00:00",
+    "zone B\nbase +00:00\nzone A\n{new_story.rules()}",
+  )
+  expect found.map(message => "{message.cut(',').0}") == expected
 }
