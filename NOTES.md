@@ -1,10 +1,9 @@
 # Notes
 
 ## Open questions about the spec
-- **Should rules that start too late get a warning?** A zone has no saving before its first change.
-  If both editions of a southern zone start `from 2028`, the summer that began in 2027 is missing,
-  and a March 2028 appointment is *unchanged* even if the new edition ends that summer sooner. Only
-  README.md warns of it, since a zone that really starts saving in 2028 is written the same way.
+- **Should a late start just after New Year also refuse the wall times before it?** At +10:00,
+  `save +00:00 on January 1 at 03:00 in 2028` is in 2027 in UTC. So a wall appointment at 01:00 that
+  night gets a verdict, as the rule says, though the files can't say what saving was in force.
 
 ## Rules that must always hold
 1. The stretches cover exactly the seconds at which the two editions' offsets differ.
@@ -16,6 +15,8 @@
 7. The clocks change on the day and at the time that the rules say.
 8. An appointment in 9999 never lengthens the list of stretches, and its verdict is as true as any
    other's.
+9. An appointment gets no verdict if either edition of its zone starts late in its year or after, and
+   no other is refused for starting late.
 
 ## Other rules that a user would notice
 - A time that's impossible in both editions is *now impossible*, with a note.
@@ -35,6 +36,8 @@
   An appointment in 9999 or later doesn't count toward it, but keeps its row, and counts in the
   summary and the exit code. A rule that names 9999 does count.
 - A zone that only one edition has is named and not compared. An appointment in it is a bad row.
+- A row that's refused for a late start gets one message. It names the old edition if that starts too
+  late for this row, and otherwise the new one, with the year of that edition's late start.
 - Zone names are single words, and are matched exactly. Keywords, pins and column names may be in
   either case.
 - The order of a zone's lines doesn't matter. Changes that are due at one moment make one

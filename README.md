@@ -61,6 +61,15 @@ no saving, and each other line sets one of the two, once a year. `#` begins a co
 Start the rules a year before the first appointment, so that a saving which runs over New Year is
 in force.
 
+A zone *starts late* in an edition if its earliest `save` change sets the saving to zero, and so ends
+a saving that no line began. Earliest means in time, whatever the order of the lines. An appointment
+is a bad row if its zone starts late in either edition, and its year is that change's year or
+earlier. The change's year and an instant's are taken in UTC, and a wall time's as written. Start the
+rules earlier or, if there really was no saving to end, start that line later.
+
+No other missing rule is noticed, and the stretches follow the rules as written, even in a zone that
+starts late.
+
 ## Appointments
 
 A CSV file with the columns `id`, `zone`, `pin` and `time`. Other columns are ignored.

@@ -1,5 +1,6 @@
 // Reads the appointments from CSV, and assesses each under both editions.
 import ./calendar
+import ./compiler { CompiledZone }
 import ./editions { Edition }
 import ./problems { Problem }
 import ./sheets { Row }
@@ -21,11 +22,18 @@ spec fn stated_pin(row: Row) -> Pin? {
   }
 }
 
+// True unless the zone starts late in the pin's year or after it.
+spec fn starts_in_time(zone: CompiledZone, pin: Pin) -> Bool {
+  if zone.late_start is some(start) { not pin.is_dated_by(calendar.year_of(start)) }
+}
+
 spec fn is_good(row: Row, old_edition: Edition, new_edition: Edition) -> Bool {
   not row.id.is_blank()
-    and stated_pin(row) is not none
-    and old_edition.zones.has(row.zone.trim())
-    and new_edition.zones.has(row.zone.trim())
+    and stated_pin(row) is some(pin)
+    and old_edition.zones.get(row.zone.trim()) is some(old_zone)
+    and new_edition.zones.get(row.zone.trim()) is some(new_zone)
+    and starts_in_time(old_zone, pin)
+    and starts_in_time(new_zone, pin)
 }
 
 // True if the appointment is this row's, and was assessed under its own zone's two tables.
@@ -33,9 +41,9 @@ spec fn Appointment.is_from(self, row: Row, old_edition: Edition, new_edition: E
   @id == row.id
     and @zone == row.zone.trim()
     and stated_pin(row) == @pin
-    and old_edition.zones.get(@zone) is some(old_table)
-    and new_edition.zones.get(@zone) is some(new_table)
-    and @outcome == verdicts.assess(@pin, old_table, new_table)
+    and old_edition.zones.get(@zone) is some(old_zone)
+    and new_edition.zones.get(@zone) is some(new_zone)
+    and @outcome == verdicts.assess(@pin, old_zone.timeline, new_zone.timeline)
 }
 
 fn problem_at(row: Row, message: Str) -> Problem { Problem { line: row.line, message } }
@@ -66,6 +74,23 @@ fn read_pin(row: Row) -> Pin {
   fail problem_at(row, "expected the pin \"wall\" or \"instant\", but found \"{kind}\"")
 }
 
+// The rules can't say what saving was in force before a late start.
+fn check_start(row: Row, pin: Pin, zone: CompiledZone, edition_name: Str) {
+  claim succeeds == starts_in_time(zone, pin)
+  claim if fails problem { problem.line == row.line }
+
+  start = zone.late_start else return
+  year = calendar.year_of(start)
+  if pin.year() <= year {
+    fail problem_at(
+      row,
+      "the {edition_name} edition starts \"{row.zone.trim()}\" too late: in {year}, a line ends a "
+        + "saving that no line began, so start the rules earlier or, if there really was no saving "
+        + "to end, start that line later",
+    )
+  }
+}
+
 fn assess_row(row: Row, old_edition: Edition, new_edition: Edition) -> Appointment {
   claim succeeds == is_good(row, old_edition, new_edition)
   claim if succeeds { result.is_from(row, old_edition, new_edition) }
@@ -75,11 +100,13 @@ fn assess_row(row: Row, old_edition: Edition, new_edition: Edition) -> Appointme
   if id.is_blank() { fail problem_at(row, "the id is blank") }
   pin = read_pin(row)
   zone = row.zone.trim()
-  old_table =
+  old_zone =
     old_edition.zones.get(zone) else fail problem_at(row, "the old edition has no zone \"{zone}\"")
-  new_table =
+  new_zone =
     new_edition.zones.get(zone) else fail problem_at(row, "the new edition has no zone \"{zone}\"")
-  Appointment { id, zone, pin, outcome: verdicts.assess(pin, old_table, new_table) }
+  check_start(row, pin, old_zone, "old")
+  check_start(row, pin, new_zone, "new")
+  Appointment { id, zone, pin, outcome: verdicts.assess(pin, old_zone.timeline, new_zone.timeline) }
 }
 
 // Returns the appointments in the file's order, or fails with every bad row. Nothing is read past

@@ -80,8 +80,8 @@ pub data Zone { name: Text, finding: Finding }
 
 spec fn Zone.is_right(self, old_edition: Edition, new_edition: Edition, years: Years) -> Bool {
   match (old_edition.zones.get(@name), new_edition.zones.get(@name)) {
-    (some(old_table), some(new_table)) =>
-      @finding is :compared(found) and found == listing(old_table, new_table, years)
+    (some(old_zone), some(new_zone)) =>
+      @finding is :compared(found) and found == listing(old_zone.timeline, new_zone.timeline, years)
     (some(_), none) => @finding is :only_old
     (none, some(_)) => @finding is :only_new
     (none, none) => false
@@ -96,9 +96,9 @@ pub fn compare(old_edition: Edition, new_edition: Edition, years: Years) -> List
   claim every zone in result { zone.is_right(old_edition, new_edition, years) }
 
   var zones = List<Zone>()
-  for name, old_table in old_edition.zones {
+  for name, old_zone in old_edition.zones {
     finding: Finding = match new_edition.zones.get(name) {
-      some(new_table) => :compared(listing(old_table, new_table, years))
+      some(new_zone) => :compared(listing(old_zone.timeline, new_zone.timeline, years))
       none => :only_old
     }
 

@@ -28,6 +28,10 @@ pub data Rule {
 // Before its first change, a zone has this base and no saving.
 pub data ZoneRules { base: Amount, rules: List<Rule> }
 
+// A zone starts late if its earliest `save` change sets the saving to zero, and so ends a saving
+// that no line began. `late_start` is then the instant of that change.
+pub data CompiledZone { timeline: Timeline, late_start: Instant? }
+
 // Nothing can be dated after 9999, but its last hours are in the next year on another clock.
 const last_compiled_year = 10_000
 
@@ -189,13 +193,15 @@ fn Clocks.apply(edit self, step: Step) {
 
 // Each change is made when its clock first ticks to its time. If an earlier change makes that clock
 // jump to the time or past it, the rules are refused, and not repaired by moving the change.
-pub fn compile(zone: ZoneRules) -> Timeline {
-  claim if succeeds { follows_rules(result, zone.base, zone.rules) }
+pub fn compile(zone: ZoneRules) -> CompiledZone {
+  claim if succeeds { follows_rules(result.timeline, zone.base, zone.rules) }
 
   var queues = Reference.all.map(reference => Pending(zone.rules, reference))
   var clocks = Clocks { base: zone.base, save: 0 }
   var timeline = Timeline(zone.base)
   var previous: Step? = none
+  var has_set_save = false
+  var late_start: Instant? = none
 
   // The history so far, and the instant of its latest step.
   spec var history = History { first: clocks, eras: [] }
@@ -231,11 +237,16 @@ pub fn compile(zone: ZoneRules) -> Timeline {
 
     clocks.apply(step)
     timeline.change(step.at, clocks.offset(:wall))
+    if not has_set_save and step.changes.any(change => change.part is :save) {
+      has_set_save = true
+      if clocks.save == 0 { late_start = step.at }
+    }
+
     spec history = history.then(step.at, clocks)
     prove every change in step.changes { history.makes(change, step.at) }
     spec now = step.at
     previous = step
   }
 
-  timeline
+  CompiledZone { timeline, late_start }
 }

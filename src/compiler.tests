@@ -23,7 +23,7 @@ const autumn = Rule {
 
 // The transitions of a zone whose base is -05:00.
 fn transitions(take rules: List<Rule>) -> List<Text> {
-  compile(ZoneRules { base: -5 * hour, rules }).transitions
+  compile(ZoneRules { base: -5 * hour, rules }).timeline.transitions
     .map(change => "{calendar.instant_text(change.at)} {calendar.offset_text(change.offset)}")
 }
 
@@ -148,8 +148,8 @@ fn offsets_by_compiling(base: SmallAmount, small_rules: [SmallRule]) -> List<Int
     last_year: 1970,
   })
 
-  timeline = compile(ZoneRules { base, rules }) catch _ { return none }
-  List.filled_by(50, index => Int(timeline.at_instant(index - 10).offset))
+  zone = compile(ZoneRules { base, rules }) catch _ { return none }
+  List.filled_by(50, index => Int(zone.timeline.at_instant(index - 10).offset))
 }
 
 test "the table agrees with clocks that tick a second at a time" (
@@ -274,7 +274,7 @@ test "the table and the refusals agree with clocks that tick through three years
     none
   }
 
-  timeline = compile(ZoneRules {
+  zone = compile(ZoneRules {
     base: base * tick,
     rules: rules.map(rule => rule.rule(first)),
   }) catch _ {
@@ -284,6 +284,6 @@ test "the table and the refusals agree with clocks that tick through three years
 
   expect List.filled_by(
     tick_count,
-    index => Int(timeline.at_instant((start + index) * tick).offset),
+    index => Int(zone.timeline.at_instant((start + index) * tick).offset),
   ) == expected.map(offsets => offsets.map(offset => offset * tick))
 }

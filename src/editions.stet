@@ -2,13 +2,12 @@
 import time
 import unicode
 import ./calendar { Amount, TimeOfDay }
-import ./compiler { Part, Reference, Rule, ZoneRules }
+import ./compiler { CompiledZone, Part, Reference, Rule, ZoneRules }
 import ./days { Choice, DayOfMonth, Weekday, YearlyDay }
 import ./problems { Problem }
-import ./timeline { Timeline }
 
 // `last_named_year` is the latest year that any rule mentions, or 0 if there are no rules.
-pub data Edition { zones: Map<Text, Timeline>, last_named_year: time.Year }
+pub data Edition { zones: Map<Text, CompiledZone>, last_named_year: time.Year }
 
 // The words of one line, and how many of them have been read.
 type Line { number: Int, words: List<Str>, read_count: Size = 0 }
@@ -185,8 +184,8 @@ fn read_drafts(text: Str) -> List<Draft> {
 
 spec fn Draft.is_compiled_in(self, edition: Edition) -> Bool {
   @base is some(base)
-    and edition.zones.get(@name) is some(table)
-    and compiler.follows_rules(table, base, @rules)
+    and edition.zones.get(@name) is some(zone)
+    and compiler.follows_rules(zone.timeline, base, @rules)
 }
 
 // True if no rule of these zones names a later year.

@@ -1,6 +1,6 @@
 // The first transition of a zone at +02:00 that has this one rule.
 fn first_change(rule: Str) -> Text {
-  transition = read("zone A\nbase +02:00\n{rule}").zones["A"].transitions[0]
+  transition = read("zone A\nbase +02:00\n{rule}").zones["A"].timeline.transitions[0]
   "{calendar.instant_text(transition.at)} {calendar.offset_text(transition.offset)}"
 }
 
@@ -28,7 +28,7 @@ test "comments, blank lines, CR LF and a byte-order mark are skipped" {
   edition =
     read("\u{feff}# Two zones\r\n\r\nzone b/B # first\r\n\tbase +01:00\r\nzone A\nbase -1:00")
   expect edition.zones.keys() == ["b/B", "A"]
-  expect edition.zones["A"].initial == -3600
+  expect edition.zones["A"].timeline.initial == -3600
 }
 
 test "a range of years includes both ends" {
@@ -38,7 +38,7 @@ test "a range of years includes both ends" {
       save +01:00 on May 1 at 00:00 from 2027 through 2029
       save +00:00 on June 1 at 00:00 from 2020
     """)
-  expect edition.zones["A"].transitions.map(change => calendar.year_of(change.at))
+  expect edition.zones["A"].timeline.transitions.map(change => calendar.year_of(change.at))
     == [2027, 2027, 2028, 2028, 2029, 2029]
   expect edition.last_named_year == 2029
 }
@@ -95,8 +95,8 @@ const real_transitions: [u8] = embed "golden/real.transitions"
 // Unlike test/real_zones.py, this needs no tz database on the machine.
 test "real zones change when the tz database says" {
   var lines = List<Text>()
-  for zone, timeline in read(real_rules.utf8_lossy()).zones {
-    for change in timeline.transitions {
+  for zone, compiled in read(real_rules.utf8_lossy()).zones {
+    for change in compiled.timeline.transitions {
       lines.push("{zone} {calendar.instant_text(change.at)} {calendar.offset_text(change.offset)}")
     }
   }

@@ -105,20 +105,11 @@ fn read_inputs(options: Options) -> Inputs {
   Inputs { old_edition, new_edition, appointments: assessed }
 }
 
-// A wall time's year is that of its own clock, and an instant's is in UTC.
-spec fn is_dated_by(appointment: Appointment, year: Int) -> Bool {
-  next_year = calendar.days_since_1970(year + 1, 1, 1) * 86_400
-  match appointment.pin {
-    :wall(wall) => wall.seconds < next_year
-    :instant(instant) => instant < next_year
-  }
-}
-
 // True if neither edition names a later year, and no appointment is in one.
 spec fn Inputs.end_by(self, year: Int) -> Bool {
   @old_edition.last_named_year <= year
     and @new_edition.last_named_year <= year
-    and every appointment in @appointments { is_dated_by(appointment, year) }
+    and every appointment in @appointments { appointment.pin.is_dated_by(year) }
 }
 
 fn Inputs.last_named_year(self) -> Int {
@@ -127,12 +118,9 @@ fn Inputs.last_named_year(self) -> Int {
   var last: Int = max(@old_edition.last_named_year, @new_edition.last_named_year)
   for done, appointment in @appointments {
     invariant @old_edition.last_named_year <= last and @new_edition.last_named_year <= last
-    invariant every one in @appointments[..done] { is_dated_by(one, last) }
+    invariant every one in @appointments[..done] { one.pin.is_dated_by(last) }
 
-    last = max(last, calendar.year_of(match appointment.pin {
-      :wall(wall) => wall.seconds
-      :instant(instant) => instant
-    }))
+    last = max(last, appointment.pin.year())
   }
 
   last

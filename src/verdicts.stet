@@ -5,6 +5,24 @@ import ./timeline { Occurrence, Timeline }
 // The side of an appointment that's kept when the rules change.
 pub type Pin = wall(WallTime) | instant(Instant)
 
+// A wall time's year is that of its own clock, and an instant's is in UTC.
+pub spec fn Pin.is_dated_by(self, year: Int) -> Bool {
+  next_year = calendar.days_since_1970(year + 1, 1, 1) * 86_400
+  match self {
+    :wall(wall) => wall.seconds < next_year
+    :instant(instant) => instant < next_year
+  }
+}
+
+pub fn Pin.year(self) -> Int {
+  claim @is_dated_by(result) and not @is_dated_by(result - 1)
+
+  calendar.year_of(match self {
+    :wall(wall) => wall.seconds
+    :instant(instant) => instant
+  })
+}
+
 pub table Verdict | label: Str {
   unchanged       | "unchanged"
   shifted         | "shifted"

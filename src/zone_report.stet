@@ -116,7 +116,8 @@ pub fn tables_section(name: Str, edition: Edition, years: Years) -> Text {
   start = years.start()
   end = years.end()
   var rows: List<List<Text>> = [["zone", "from", "offset", "clock before", "clock after"]]
-  for zone, timeline in edition.zones {
+  for zone, compiled in edition.zones {
+    timeline = compiled.timeline
     var offset = timeline.at_instant(start - 1).offset
     rows.push([zone, "at first", offset_text(offset)])
     for transition in timeline.transitions {
