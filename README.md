@@ -92,7 +92,8 @@ The proofs are about runs that finish. They rely on what Stet's own libraries cl
 
 **The clocks.** It's proved that a zone which is accepted gets a table that follows its own rules
 through 9999. Each change is made on the day that its rule names, when its clock first ticks to its
-time, and the offset changes at no other second. `src/rule_meaning.stet` spells that out.
+time, and the offset changes at no other second. The zone is found to start late exactly if it does,
+and at the right second. `src/rule_meaning.stet` spells that out.
 - The proof starts from the rules as they were read. Reading their lines, comments and words is only
   tested, by writing out generated rules and reading them back.
 - That sound rules aren't refused is only tested, against a model whose clocks tick.
@@ -114,7 +115,10 @@ count in it.
 - Either every row that isn't all blank becomes one appointment, in order and under its own zone's
   tables, or the run is refused. Of the rows that were read, a refusal names each bad one and no
   good one.
-- A text with no bad row is refused only if it isn't CSV, if its header doesn't have each of the
+- A row with an id, a pin and its time, and a zone that both editions have is bad exactly if either
+  edition of that zone starts late in its year or after. So no instant appointment at or before a
+  late start gets a verdict.
+ is refused only if it isn't CSV, if its header doesn't have each of the
   four columns once, or if a row that isn't all blank has more or fewer cells than the header.
 - A wall appointment gets every instant at which the clock shows its time, and no other. It's called
   impossible exactly if the new edition has none, and newly ambiguous as defined above.
@@ -123,8 +127,8 @@ count in it.
 - Each gets one row, with its id, zone, pin, time and verdict. `old` and `new` have every reading,
   however many, or else `none`. The output of `--csv` reads back as just those rows and the header.
 
-Only tested are reading a time from its cell, counting the file's lines, and that the rows before a
-mistake in the CSV are all read.
+Only tested are reading a time from its cell, counting the file's lines, the zone, year and edition
+in a late start's message, and that the rows before a mistake in the CSV are all read.
 
 **The run.** It's proved that the report is made from the files that were named, with old and new
 the right way round, and has the parts above. Once the report is written, the exit code is 0 if

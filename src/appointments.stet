@@ -36,6 +36,11 @@ spec fn is_good(row: Row, old_edition: Edition, new_edition: Edition) -> Bool {
     and starts_in_time(new_zone, pin)
 }
 
+// True if the zone ends a saving that no line began at this instant or later.
+spec fn is_in_doubt(zone: CompiledZone?, instant: Int) -> Bool {
+  zone is some(found) and found.late_start is some(start) and instant <= start
+}
+
 // True if the appointment is this row's, and was assessed under its own zone's two tables.
 spec fn Appointment.is_from(self, row: Row, old_edition: Edition, new_edition: Edition) -> Bool {
   @id == row.id
@@ -95,6 +100,12 @@ fn assess_row(row: Row, old_edition: Edition, new_edition: Edition) -> Appointme
   claim succeeds == is_good(row, old_edition, new_edition)
   claim if succeeds { result.is_from(row, old_edition, new_edition) }
   claim if fails problem { problem.line == row.line }
+
+  // No instant gets a verdict while a saving that the rules leave out may be in force.
+  claim if succeeds and result.pin is :instant(instant) {
+    not is_in_doubt(old_edition.zones.get(result.zone), instant)
+      and not is_in_doubt(new_edition.zones.get(result.zone), instant)
+  }
 
   id = row.id
   if id.is_blank() { fail problem_at(row, "the id is blank") }

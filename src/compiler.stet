@@ -194,13 +194,13 @@ fn Clocks.apply(edit self, step: Step) {
 // Each change is made when its clock first ticks to its time. If an earlier change makes that clock
 // jump to the time or past it, the rules are refused, and not repaired by moving the change.
 pub fn compile(zone: ZoneRules) -> CompiledZone {
-  claim if succeeds { follows_rules(result.timeline, zone.base, zone.rules) }
+  claim if succeeds { follows_rules(result, zone.base, zone.rules) }
 
   var queues = Reference.all.map(reference => Pending(zone.rules, reference))
   var clocks = Clocks { base: zone.base, save: 0 }
   var timeline = Timeline(zone.base)
   var previous: Step? = none
-  var has_set_save = false
+  var first_save: Instant? = none
   var late_start: Instant? = none
 
   // The history so far, and the instant of its latest step.
@@ -231,14 +231,33 @@ pub fn compile(zone: ZoneRules) -> CompiledZone {
       }
     }
 
+    // No saving is set before `first_save`.
+    invariant every change: Change {
+      if change.part is :save and is_called_for(change, zone.rules) {
+        if first_save is some(first) {
+          not history.is_made(change, first - 1)
+        } else {
+          is_pending(change, queues) and not history.is_made(change, now)
+        }
+      }
+    }
+
+    invariant if first_save is some(first) {
+      first <= now
+        and history.sets_save(zone.rules, first)
+        and late_start == if history.at(first).save == 0 { first_save } else { none }
+    } else {
+      late_start is none
+    }
+
     if previous is some(jump) and step.at <= jump.at {
       fail clash(step.changes[0], jump.overtaking_reason())
     }
 
     clocks.apply(step)
     timeline.change(step.at, clocks.offset(:wall))
-    if not has_set_save and step.changes.any(change => change.part is :save) {
-      has_set_save = true
+    if first_save is none and step.changes.any(change => change.part is :save) {
+      first_save = step.at
       if clocks.save == 0 { late_start = step.at }
     }
 
@@ -247,6 +266,16 @@ pub fn compile(zone: ZoneRules) -> CompiledZone {
     spec now = step.at
     previous = step
   }
+
+  prove every instant: Instant {
+    if history.sets_save(zone.rules, instant) { first_save is some(first) and first <= instant }
+  }
+
+  prove every instant: Instant {
+    (late_start == instant) == history.starts_late(zone.rules, instant)
+  }
+
+  prove history.follows(zone.base, zone.rules)
 
   CompiledZone { timeline, late_start }
 }

@@ -185,7 +185,7 @@ fn read_drafts(text: Str) -> List<Draft> {
 spec fn Draft.is_compiled_in(self, edition: Edition) -> Bool {
   @base is some(base)
     and edition.zones.get(@name) is some(zone)
-    and compiler.follows_rules(zone.timeline, base, @rules)
+    and compiler.follows_rules(zone, base, @rules)
 }
 
 // True if no rule of these zones names a later year.

@@ -95,11 +95,27 @@ spec fn History.is_shown_by(self, timeline: Timeline) -> Bool {
   every instant: Instant { timeline.offset_at(instant) == @at(instant).ahead_by(:wall) }
 }
 
-// True if the table has the offsets of clocks that change when the rules say and at no other time,
-// and no year is passed over for lack of its date.
-pub spec fn follows_rules(timeline: Timeline, base: Amount, rules: [Rule]) -> Bool {
+// True if a rule sets the saving at this instant, even to what it was already.
+spec fn History.sets_save(self, rules: [Rule], instant: Int) -> Bool {
+  any change: Change {
+    change.part is :save and is_called_for(change, rules) and @makes(change, instant)
+  }
+}
+
+// True if the saving is set for the first time at this instant, and is set to zero.
+spec fn History.starts_late(self, rules: [Rule], instant: Int) -> Bool {
+  @sets_save(rules, instant) and @at(instant).save == 0 and every earlier: Instant {
+    if earlier < instant { not @sets_save(rules, earlier) }
+  }
+}
+
+// True if the zone has the offsets and any late start of clocks that change when the rules say and
+// at no other time, and no year is passed over for lack of its date.
+pub spec fn follows_rules(zone: CompiledZone, base: Amount, rules: [Rule]) -> Bool {
   opaque
   (any history: History {
-    history.follows(base, rules) and history.is_shown_by(timeline)
+    history.follows(base, rules) and history.is_shown_by(zone.timeline) and every instant: Instant {
+      (zone.late_start == instant) == history.starts_late(rules, instant)
+    }
   }) and every rule in rules { rule.has_all_its_days() }
 }
