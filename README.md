@@ -33,7 +33,7 @@ from the year 0000 through 9999. Leave out the appointments to see just the stre
 
 | Option | What it does |
 |-|-|
-| `--from YEAR`, `--through YEAR` | Choose the years to list, in UTC. By default the list ends one year after the last that the files name. Stretches outside it are counted, and no verdict depends on it |
+| `--from YEAR`, `--through YEAR` | Choose the years to list, in UTC. By default the list ends one year after the last that the files name, leaving out any appointment in 9999 or later. Stretches outside it are counted, and no verdict depends on it |
 | `--tables` | Also lists both transition tables |
 | `--csv` | Prints only the appointments, as CSV for another program. Ids are written as they came, even one that a spreadsheet would take for a formula |
 
@@ -86,6 +86,10 @@ A CSV file with the columns `id`, `zone`, `pin` and `time`. Other columns are ig
 | now impossible | The new edition skips its local time. No other time is put in its place |
 | shifted | Any other change |
 
+Booking systems write 9999-12-31 for "no date yet". So an appointment whose year, taken as above, is
+9999 or later doesn't lengthen the list of stretches. It keeps its row and its verdict, and counts in
+the summary and the exit code.
+
 ## What's proved, and what's tested
 
 The proofs are about runs that finish. They rely on what Stet's own libraries claim, as for CSV.
@@ -105,8 +109,8 @@ and at the right second. `src/rule_meaning.stet` spells that out.
   reaches into the listed years gets one row, and each other is counted as earlier or later.
 - The report says that the editions agree exactly if they have the same zones, with the same offsets
   at every second from 0000 through 9999.
-- By default, the list ends one year after the last that either edition or any appointment names,
-  but not before `--from` or after 9999.
+- By default, the list ends one year after the last that either edition or any appointment before
+  9999 names, but not before `--from` or after 9999.
 
 That a stretch isn't split for no reason is only tested, and so is the wording of a remark, with the
 count in it.

@@ -105,11 +105,16 @@ fn read_inputs(options: Options) -> Inputs {
   Inputs { old_edition, new_edition, appointments: assessed }
 }
 
-// True if neither edition names a later year, and no appointment is in one.
+// Booking systems write 9999-12-31 for "no date yet".
+const placeholder_year = 9999
+
+// True if neither edition names a later year, and no appointment before 9999 is in one.
 spec fn Inputs.end_by(self, year: Int) -> Bool {
   @old_edition.last_named_year <= year
     and @new_edition.last_named_year <= year
-    and every appointment in @appointments { appointment.pin.is_dated_by(year) }
+    and every appointment in @appointments {
+      if appointment.pin.is_dated_by(9998) { appointment.pin.is_dated_by(year) }
+    }
 }
 
 fn Inputs.last_named_year(self) -> Int {
@@ -118,9 +123,12 @@ fn Inputs.last_named_year(self) -> Int {
   var last: Int = max(@old_edition.last_named_year, @new_edition.last_named_year)
   for done, appointment in @appointments {
     invariant @old_edition.last_named_year <= last and @new_edition.last_named_year <= last
-    invariant every one in @appointments[..done] { one.pin.is_dated_by(last) }
+    invariant every one in @appointments[..done] {
+      if one.pin.is_dated_by(9998) { one.pin.is_dated_by(last) }
+    }
 
-    last = max(last, appointment.pin.year())
+    year = appointment.pin.year()
+    if year < placeholder_year { last = max(last, year) }
   }
 
   last

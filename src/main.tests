@@ -334,3 +334,75 @@ test "the stretches of a zone that starts late follow its rules as written" with
     expect run_command("old new") == CommandResult { stdout: expected }
   })
 }
+
+test "a placeholder date keeps its row and its verdict, and counts in the exit code"
+    with scenarios {
+  april_to_october = """
+    zone America/New_York
+      base -05:00
+      save +01:00 on the first Sunday in April at 02:00 from 2028
+      save +00:00 on the last Sunday in October at 02:00 from 2028
+
+    """
+  march_to_november = """
+    zone America/New_York
+      base -05:00
+      save +01:00 on the second Sunday in March at 02:00 from 2028
+      save +00:00 on the first Sunday in November at 02:00 from 2028
+
+    """
+  booked = """
+    id,zone,pin,time
+    picnic,America/New_York,wall,2028-07-04 12:00
+    undated,America/New_York,wall,9999-12-31 00:00
+    last,America/New_York,instant,9999-12-31T23:59-05:00
+    far,America/New_York,wall,9999-03-20 09:00
+
+    """
+  expected = """
+    Stretches where the editions disagree
+    zone              from                  until                 old     new
+    America/New_York  2028-03-12T07:00:00Z  2028-04-02T07:00:00Z  -05:00  -04:00
+    America/New_York  2028-10-29T06:00:00Z  2028-11-05T06:00:00Z  -05:00  -04:00
+    America/New_York  2029-03-11T07:00:00Z  2029-04-01T07:00:00Z  -05:00  -04:00
+    America/New_York  2029-10-28T06:00:00Z  2029-11-04T06:00:00Z  -05:00  -04:00
+    America/New_York has 15,940 more stretches after 2029, from 2030-03-10T07:00:00Z.
+
+    Appointments
+    id       zone              pin      time                   verdict    old                        new                        note
+    picnic   America/New_York  wall     2028-07-04T12:00:00    unchanged  2028-07-04T16:00:00Z       2028-07-04T16:00:00Z
+    undated  America/New_York  wall     9999-12-31T00:00:00    unchanged  9999-12-31T05:00:00Z       9999-12-31T05:00:00Z
+    last     America/New_York  instant  10000-01-01T04:59:00Z  unchanged  9999-12-31T23:59:00-05:00  9999-12-31T23:59:00-05:00
+    far      America/New_York  wall     9999-03-20T09:00:00    shifted    9999-03-20T14:00:00Z       9999-03-20T13:00:00Z       happens 1h earlier
+    4 appointments: 3 unchanged, 1 shifted, 0 newly ambiguous, 0 now impossible
+
+    """
+  with_examples(() => {
+    write_file("old", april_to_october)
+    write_file("new", march_to_november)
+    write_file("booked", booked)
+    expect run_command("old new booked") == CommandResult { exit_code: 1, stdout: expected }
+  })
+}
+
+// The last year to list for one appointment, in a zone at +11:00 whose rules name these years.
+fn last_listed(pinned: Str, rule_years: Str, flags: Str) -> Text {
+  write_file("rules", "zone A\nbase +11:00\nbase +11:00 on May 1 at 00:00 {rule_years}")
+  write_file("one", "id,zone,pin,time\na,A,{pinned}\n")
+  title = copy run_command("rules rules one --tables{flags}").stdout.lines()[0]
+  title.trim_prefix("Transitions in the old edition, through ")
+}
+
+test "only an appointment in 9999 or later is left out of the years to list" with scenarios {
+  (pinned, rule_years, flags, last) = each(
+    ("wall,9998-12-31 23:59:59", "in 2028", "", "9999"),
+    ("wall,9999-01-01 00:00", "in 2028", "", "2029"),
+    ("instant,9999-01-01T10:59:59+11:00", "in 2028", "", "9999"),
+    ("instant,9998-12-31T19:00-05:00", "in 2028", "", "2029"),
+    ("instant,9999-12-31T23:59-05:00", "in 2028", "", "2029"),
+    ("wall,9999-12-31 00:00", "from 2028 through 9999", "", "9999"),
+    ("wall,9999-12-31 00:00", "in 2028", " --through 9999", "9999"),
+    ("wall,9999-12-31 00:00", "in 2028", " --from 3000", "3000"),
+  )
+  with_examples(() => { expect last_listed(pinned, rule_years, flags) == last })
+}

@@ -29,6 +29,14 @@ test "$(tail -n 1 out)" = \
   "200,000 appointments: 100,000 unchanged, 50,000 shifted, 0 newly ambiguous, 50,000 now impossible"
 test "$(grep -c 'has 7,970 more stretches after 2029' out)" = 600
 
+# A placeholder date adds its own row to the report, and no other line.
+line_count=$(wc -l < out)
+{ cat booked; echo "undated,Z0,wall,9999-12-31 00:00"; } > undated
+code=0
+"$PROGRAM" old new undated > out || code=$?
+test "$code" = 1
+test "$(wc -l < out)" -eq $((line_count + 1))
+
 # However many rows are bad, each is named.
 sed 's/,wall,/,floating,/' booked > bad
 code=0
