@@ -4,6 +4,9 @@
 - **Should a late start just after New Year also refuse the wall times before it?** At +10:00,
   `save +00:00 on January 1 at 03:00 in 2028` is in 2027 in UTC. So a wall appointment at 01:00 that
   night gets a verdict, as the rule says, though the files can't say what saving was in force.
+- **Should a stray quote be named by the line on which its row starts?** Other wrong rows are. But a
+  stray quote or CR, like a byte that isn't UTF-8, is named by its own line, which is a later one if
+  a cell before it has a line break.
 
 ## Rules that must always hold
 1. The stretches cover exactly the seconds at which the two editions' offsets differ.

@@ -186,3 +186,87 @@ test "a row is refused just if an edition starts its zone late, in its year or a
   )
   expect found.map(message => "{message.cut(',').0}") == expected
 }
+
+// A file is drawn a row at a time, and its lines are counted as it's written.
+table Filler   | cells: Str {
+  empty        | ""
+  space        | " "
+  commas       | ",,,,"
+  quoted_break | "\"\n\","
+}
+
+// Each row begins with a quoted note, which may run over several lines. These are the other cells.
+table Header | cells: Str {
+  sound      | "id,zone,pin,time"
+  no_id      | "x,zone,pin,time"
+  no_zone    | "id,x,pin,time"
+  no_pin     | "id,zone,x,time"
+  no_time    | "id,zone,pin,x"
+  two_times  | "id,zone,pin,time,time"
+}
+
+table Booking   | cells: Str                      | stops_reading: Bool {
+  good          | "a,A,wall,2028-01-01 10:00"     | false
+  blank_id      | ",A,wall,2028-01-01 10:00"      | false
+  only_old      | "a,Gone,wall,2028-01-01 10:00"  | false
+  only_new      | "a,Added,wall,2028-01-01 10:00" | false
+  starts_late   | "a,Late,wall,2028-01-01 10:00"  | false
+  bad_pin       | "a,A,x,2028-01-01 10:00"        | false
+  bad_wall_time | "a,A,wall,x"                    | false
+  bad_instant   | "a,A,instant,x"                 | false
+  too_narrow    | "a,A,wall"                      | true
+  too_wide      | "a,A,wall,2028-01-01 10:00,x"   | true
+}
+
+type Fillers = List<Filler> where it.size <= 3
+type BreakCount = Int where 0 <= it <= 2
+data Layout { fillers: Fillers, note_breaks: BreakCount, is_cr_lf: Bool }
+type Bookings = List<(Layout, Booking)> where it.size <= 6
+
+// Adds the blank rows and then the row itself, and returns the line on which that starts.
+fn add_row(edit text: Text, layout: Layout, cells: Str) -> Int {
+  ending = if layout.is_cr_lf { "\r\n" } else { "\n" }
+  for filler in layout.fillers { text.add(filler.cells + ending) }
+  line = 1 + text.count("\n")
+  text.add("\"note{ending.repeat(layout.note_breaks)}\",{cells}{ending}")
+  line
+}
+
+fn refused_lines(text: Str) -> List<Int> {
+  late = "\nzone Late\nbase +00:00\nsave +00:00 on May 1 at 00:00 in 2028"
+  refusals(text, plain_old + late, plain_new + late)
+    .map(message => message.cut(':').0.to_int() else panic("a refusal begins with its line"))
+}
+
+test "whatever is wrong with a row's cells, the line on which it starts is named" (
+  header_layout: Layout,
+  bookings: Bookings,
+) {
+  var text = "", expected = List<Int>(), is_reading = true
+  _ = add_row(edit text, header_layout, Header.sound.cells)
+  for (layout, booking) in bookings {
+    line = add_row(edit text, layout, booking.cells)
+    if is_reading and booking is not :good { expected.push(line) }
+    if booking.stops_reading { is_reading = false }
+  }
+
+  expect refused_lines(text) == expected
+}
+
+test "a wrong header is named by the line on which it starts" (layout: Layout, header: Header) {
+  var text = ""
+  line = add_row(edit text, layout, header.cells)
+  _ = add_row(edit text, layout, Booking.good.cells)
+  expect refused_lines(text) == if header is :sound { [] } else { [line] }
+}
+
+test "a stray quote or CR is named by its own line" (above: Layout, layout: Layout) {
+  var text = ""
+  _ = add_row(edit text, above, Header.sound.cells)
+  _ = add_row(edit text, above, Booking.good.cells)
+  for id in [`a"b`, `"a"b`, `"a`, "a\rb"] {
+    var damaged = copy text
+    line = add_row(edit damaged, layout, "{id},A,wall,2028-01-01 10:00")
+    expect refused_lines(damaged) == [line + layout.note_breaks]
+  }
+}

@@ -139,6 +139,23 @@ test "bad rows are all named, and nothing else is printed" with scenarios {
   })
 }
 
+test "a row of the wrong width is named by its line, and not by its place" with scenarios {
+  booked = """
+    id,zone,pin,time,note
+
+    a,Asia/Tokyo,wall,2028-03-20 09:00,"two
+    lines"
+    b,Asia/Tokyo,wall,2028-03-20 10:00,room 2, upstairs
+
+    """
+  with_examples(() => {
+    write_file("tokyo", "zone Asia/Tokyo\n  base +09:00\n")
+    write_file("booked", booked)
+    expect run_command("tokyo tokyo booked")
+      == refused("booked:5: a row has a different number of cells than the header")
+  })
+}
+
 test "a row that isn't UTF-8 is named" with scenarios {
   with_examples(() => {
     row = "a,Asia/Tokyo,wall,2028-01-01 10:00"
