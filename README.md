@@ -100,7 +100,10 @@ time, and the offset changes at no other second. The zone is found to start late
 and at the right second. `src/rule_meaning.stet` spells that out.
 - The proof starts from the rules as they were read. Reading their lines, comments and words is only
   tested, by writing out generated rules and reading them back.
-- That sound rules aren't refused is only tested, against a model whose clocks tick.
+- An edition is proved to be accepted if its lines are read, it has zones, and each has a name of its
+  own, a base and rules that compile. That sound lines are read is only tested, in short and long
+  spellings and at the ends of each range. So is that sound rules compile, against a model whose
+  clocks tick.
 
 **The stretches.** It's proved that:
 - They cover exactly the seconds where the offsets differ. They're in order, don't overlap, and have

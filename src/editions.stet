@@ -195,6 +195,15 @@ spec fn end_by(drafts: [Draft], year: Int) -> Bool {
   }
 }
 
+// True if there are zones, and each has a name of its own, a base and rules that compile.
+spec fn are_sound(drafts: [Draft]) -> Bool {
+  drafts.size > 0 and every j, draft in drafts {
+    (every i in 0..j { drafts[i].name != draft.name })
+      and draft.base is some(base)
+      and compiler.compile(ZoneRules { base, rules: draft.rules }) returns _
+  }
+}
+
 pub fn read(text: Str) -> Edition {
   // Each zone that was read gets a table that follows its own rules.
   claim if succeeds {
@@ -208,6 +217,9 @@ pub fn read(text: Str) -> Edition {
       and end_by(all, result.last_named_year)
       and (result.last_named_year == 0 or not end_by(all, result.last_named_year - 1))
   }
+
+  // Once its lines are read, a sound edition isn't refused.
+  claim if read_drafts(text) returns all and are_sound(all) { succeeds }
 
   var edition = Edition { zones: Map(), last_named_year: 0 }
   drafts = read_drafts(text)

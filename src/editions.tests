@@ -114,45 +114,59 @@ const weekdays: List<Text> = [
   "Monday", "Tuesday", "Wednesday", "Thursday", "Friday", "Saturday", "Sunday",
 ]
 
-fn clock_words(seconds: Int) -> Text {
-  "{seconds / 3600}:{(seconds / 60 % 60).zero_pad(2)}:{(seconds % 60).zero_pad(2)}"
+const ordinals: List<Text> = ["first", "second", "third", "fourth"]
+
+// A short spelling leaves out all that it can, and a long one nothing.
+type Spelling = short | long | long_in_capitals
+
+fn clock_words(seconds: Int, spelling: Spelling) -> Text {
+  hours = (seconds / 3600).zero_pad(if spelling is :short { 1 } else { 2 })
+  rest = if spelling is :short and seconds % 60 == 0 { "" } else { ":{(seconds % 60).zero_pad(2)}" }
+  "{hours}:{(seconds / 60 % 60).zero_pad(2)}{rest}"
 }
 
-fn amount_words(amount: Amount) -> Text {
-  (if amount < 0 { "-" } else { "+" }) + clock_words(amount.abs())
+fn amount_words(amount: Amount, spelling: Spelling) -> Text {
+  (if amount < 0 { "-" } else { "+" }) + clock_words(amount.abs(), spelling)
 }
 
-fn rule_words(rule: Rule) -> Text {
-  month = months[rule.day.month - 1]
-  day = match rule.day.choice {
+fn day_words(day: YearlyDay, spelling: Spelling) -> Text {
+  month = months[day.month - 1]
+  the = if spelling is :short { "" } else { "the " }
+  match day.choice {
     :fixed(date) => "{month} {date}"
-    :on_or_after(weekday, date) => "the {weekdays[Int(weekday)]} on or after {month} {date}"
-    :on_or_before(weekday, date) => "the {weekdays[Int(weekday)]} on or before {month} {date}"
-    :last(weekday) => "the last {weekdays[Int(weekday)]} in {month}"
+    :on_or_after(weekday, date) if spelling is :short and date is 1 | 8 | 15 | 22 =>
+      "{ordinals[date / 7]} {weekdays[Int(weekday)]} in {month}"
+    :on_or_after(weekday, date) => "{the}{weekdays[Int(weekday)]} on or after {month} {date}"
+    :on_or_before(weekday, date) => "{the}{weekdays[Int(weekday)]} on or before {month} {date}"
+    :last(weekday) => "{the}last {weekdays[Int(weekday)]} in {month}"
   }
+}
 
+fn rule_words(rule: Rule, spelling: Spelling) -> Text {
   first = rule.first_year.zero_pad(4)
   years = match rule.last_year {
     none => "from {first}"
-    some(last) if last == rule.first_year => "in {first}"
+    some(last) if spelling is :short and last == rule.first_year => "in {first}"
     some(last) => "from {first} through {last.zero_pad(4)}"
   }
 
-  when = "{day} at {clock_words(rule.time_of_day)} {rule.reference.name} {years}"
-  "{rule.part.name} {amount_words(rule.amount)} on {when}"
+  clock = if spelling is :short and rule.reference is :wall { "" } else { " {rule.reference.name}" }
+  when = "{day_words(rule.day, spelling)} at {clock_words(rule.time_of_day, spelling)}{clock}"
+  words = "{rule.part.name} {amount_words(rule.amount, spelling)} on {when} {years}"
+  if spelling is :long_in_capitals { words.upper_ascii() } else { words }
 }
 
 // Returns the zones' lines, and what should be read from them.
-fn write_out(zones: [ZoneRules]) -> (List<Text>, List<Draft>) {
+fn write_out(zones: [ZoneRules], spelling: Spelling) -> (List<Text>, List<Draft>) {
   var lines = List<Text>(), expected = List<Draft>()
   for index, zone in zones {
     var draft = Draft { name: "Z{index}", line: lines.size + 1, base: zone.base }
-    lines.append(["zone {draft.name}", "base {amount_words(zone.base)}"])
+    lines.append(["zone {draft.name}", "base {amount_words(zone.base, spelling)}"])
     for drawn in zone.rules {
       first_year = min(drawn.first_year, drawn.last_year else 9999)
       last_year = drawn.last_year.map(year => max(year, drawn.first_year))
       rule = Rule { ..drawn, line: lines.size + 1, first_year, last_year }
-      lines.push(rule_words(rule))
+      lines.push(rule_words(rule, spelling))
       draft.rules.push(rule)
     }
 
@@ -162,9 +176,68 @@ fn write_out(zones: [ZoneRules]) -> (List<Text>, List<Draft>) {
   (lines, expected)
 }
 
-test "every rule that's written out is read back, in its own zone" (zones: List<ZoneRules>) {
-  (lines, expected) = write_out(zones)
+test "every rule that's written out is read back, in its own zone" (
+  zones: List<ZoneRules>,
+  spelling: Spelling,
+) {
+  (lines, expected) = write_out(zones, spelling)
   expect read_drafts(lines.join("\n")) == expected
+}
+
+// Drawn rules seldom reach the edges, so these have every day of a leap year, and the ends of each
+// other range. Each is sound if it's alone in its zone.
+fn edge_rules() -> List<Rule> {
+  plain = Rule {
+    line: 0,
+    part: :save,
+    amount: 3600,
+    day: YearlyDay { month: 5, choice: :fixed(1) },
+    time_of_day: 7200,
+    reference: :wall,
+    first_year: 2028,
+    last_year: 2028,
+  }
+
+  var rules = List<Rule>()
+  years: List<time.Year> = [0, 1, 2028, 2029, 9998, 9999]
+  for index, first_year in years {
+    rules.push(Rule { ..plain, first_year, last_year: none })
+    for last_year in years[index..] { rules.push(Rule { ..plain, first_year, last_year }) }
+  }
+
+  for part in Part.all {
+    for amount in edge_amounts { rules.push(Rule { ..plain, part, amount }) }
+  }
+
+  for reference in Reference.all {
+    for time_of_day in [0, 1, 86_399, 86_400] {
+      rules.push(Rule { ..plain, reference, time_of_day })
+    }
+  }
+
+  for month in 1..=12 {
+    var choices = Weekday.all.map(weekday => Choice.last(weekday))
+    for date in 1..=time.days_in_month(2028, month) {
+      choices.append([:fixed(date), :on_or_after(:sunday, date), :on_or_before(:monday, date)])
+    }
+
+    for choice in choices {
+      rules.push(Rule { ..plain, day: YearlyDay { month, choice } })
+    }
+  }
+
+  rules
+}
+
+const edge_amounts: List<Amount> = [-86_399, -1, 0, 1, 86_399]
+
+test "no sound rule is refused, at any edge or in any spelling" {
+  zones = edge_rules().map(rule => ZoneRules { base: 0, rules: [rule] })
+    + edge_amounts.map(base => ZoneRules { base, rules: [] })
+  (lines, expected) = write_out(zones, each(Spelling.all))
+  text = lines.join("\n")
+  expect refusal(text) == "accepted"
+  expect read_drafts(text) == expected
 }
 
 // All that Unicode counts as the end of a line.
@@ -191,8 +264,9 @@ test "no comment or line break makes a line go unread" (
   position: u8,
   comment: Comment,
   line_break: LineBreak,
+  spelling: Spelling,
 ) {
-  (lines, expected) = write_out(zones + [ZoneRules { base: 0, rules: [] }])
+  (lines, expected) = write_out(zones + [ZoneRules { base: 0, rules: [] }], spelling)
   odd_line = 1 + Int(position) % (lines.size - 1)
   text =
     lines[..odd_line].join("\n") + comment.chars + line_break.chars + lines[odd_line..].join("\n")

@@ -60,6 +60,22 @@ test "rules that can't be read are refused, with the file and the line" with sce
   })
 }
 
+test "a range of one year is the same as that year" with scenarios {
+  one_summer = """
+    zone America/New_York
+      base -05:00
+      save +01:00 on the first Sunday in April at 02:00 in 2028
+      save +00:00 on the last Sunday in October at 02:00 in 2028
+
+    """
+  with_examples(() => {
+    write_file("old", one_summer)
+    write_file("new", one_summer.replace("in 2028", "from 2028 through 2028"))
+    expect run_command("old new")
+      == CommandResult { stdout: "The editions agree at every second.\n" }
+  })
+}
+
 const example_verdicts = """
   Appointments
   id        zone              pin      time                  verdict          old                        new                                           note
