@@ -115,10 +115,14 @@ type SmallRules = List<SmallRule> where it.size <= 5
 // A change that's made when its clock shows this tick.
 data Alarm { part: Part, amount: Int, tick: Int, reference: Reference }
 
-// Lets three clocks tick from `start` up to `end`, and returns the offset at each tick. Returns
-// none if the rules contradict each other, or if a clock jumps to or past a rule's time.
-fn offsets_by_ticking(first_base: Int, alarms: [Alarm], start: Int, end: Int) -> List<Int>? {
+// The offset at each tick, and the tick of any late start.
+data Ticks { offsets: List<Int>, late_start: Int? }
+
+// Lets three clocks tick from `start` up to `end`. Returns none if the rules contradict each other,
+// or if a clock jumps to or past a rule's time.
+fn by_ticking(first_base: Int, alarms: [Alarm], start: Int, end: Int) -> Ticks? {
   var base = first_base, save = 0, waiting = copy alarms, offsets = List<Int>()
+  var savings = List<(Int, Int)>()
   for now in start..end {
     shown = [now + base + save, now + base, now]
     due = waiting.filter(rule => rule.tick == shown[Int(rule.reference)])
@@ -126,6 +130,7 @@ fn offsets_by_ticking(first_base: Int, alarms: [Alarm], start: Int, end: Int) ->
     for rule in due {
       if due.any(other => other.part == rule.part and other.amount != rule.amount) { return none }
       if rule.part is :base { base = rule.amount } else { save = rule.amount }
+      if rule.part is :save { savings.push((now, rule.amount)) }
     }
 
     shown_after = [now + base + save, now + base, now]
@@ -133,10 +138,10 @@ fn offsets_by_ticking(first_base: Int, alarms: [Alarm], start: Int, end: Int) ->
     offsets.push(base + save)
   }
 
-  offsets
+  Ticks { offsets, late_start: if savings.first() is some((at, 0)) { at } else { none } }
 }
 
-fn offsets_by_compiling(base: SmallAmount, small_rules: [SmallRule]) -> List<Int>? {
+fn by_compiling(base: SmallAmount, small_rules: [SmallRule]) -> Ticks? {
   rules = small_rules.map(rule => Rule {
     line: 1,
     part: rule.part,
@@ -149,7 +154,8 @@ fn offsets_by_compiling(base: SmallAmount, small_rules: [SmallRule]) -> List<Int
   })
 
   zone = compile(ZoneRules { base, rules }) catch _ { return none }
-  List.filled_by(50, index => Int(zone.timeline.at_instant(index - 10).offset))
+  offsets = List.filled_by(50, index => Int(zone.timeline.at_instant(index - 10).offset))
+  Ticks { offsets, late_start: zone.late_start }
 }
 
 test "the table agrees with clocks that tick a second at a time" (
@@ -163,7 +169,7 @@ test "the table agrees with clocks that tick a second at a time" (
     reference: rule.reference,
   })
 
-  expect offsets_by_compiling(base, rules) == offsets_by_ticking(base, alarms, -10, 40)
+  expect by_compiling(base, rules) == by_ticking(base, alarms, -10, 40)
 }
 
 // The same model, over whole years. Its ticks are six hours long, and its rules crowd around New
@@ -269,7 +275,7 @@ test "the table and the refusals agree with clocks that tick through three years
   start = (new_year.day_number() - 10) * ticks_per_day
   tick_count = (3 * 366 + 20) * ticks_per_day
   expected = if yearly_alarms(rules, first) is some(alarms) {
-    offsets_by_ticking(base, alarms, start, start + tick_count)
+    by_ticking(base, alarms, start, start + tick_count)
   } else {
     none
   }
@@ -285,5 +291,6 @@ test "the table and the refusals agree with clocks that tick through three years
   expect List.filled_by(
     tick_count,
     index => Int(zone.timeline.at_instant((start + index) * tick).offset),
-  ) == expected.map(offsets => offsets.map(offset => offset * tick))
+  ) == expected.map(ticks => ticks.offsets.map(offset => offset * tick))
+  expect zone.late_start == (expected?.late_start).map(at => at * tick)
 }
