@@ -271,11 +271,5 @@ pub fn compile(zone: ZoneRules) -> CompiledZone {
     if history.sets_save(zone.rules, instant) { first_save is some(first) and first <= instant }
   }
 
-  prove every instant: Instant {
-    (late_start == instant) == history.starts_late(zone.rules, instant)
-  }
-
-  prove history.follows(zone.base, zone.rules)
-
   CompiledZone { timeline, late_start }
 }

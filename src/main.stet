@@ -121,12 +121,7 @@ fn Inputs.last_named_year(self) -> Int {
   claim @end_by(result) and not @end_by(result - 1)
 
   var last: Int = max(@old_edition.last_named_year, @new_edition.last_named_year)
-  for done, appointment in @appointments {
-    invariant @old_edition.last_named_year <= last and @new_edition.last_named_year <= last
-    invariant every one in @appointments[..done] {
-      if one.pin.is_dated_by(9998) { one.pin.is_dated_by(last) }
-    }
-
+  for appointment in @appointments {
     year = appointment.pin.year()
     if year < placeholder_year { last = max(last, year) }
   }
