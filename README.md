@@ -125,7 +125,7 @@ count in it.
 - A row with an id, a pin and its time, and a zone that both editions have is bad exactly if either
   edition of that zone starts late in its year or after. So no instant appointment at or before a
   late start gets a verdict.
- is refused only if it isn't CSV, if its header doesn't have each of the
+- A text with no bad row is refused only if it isn't CSV, if its header doesn't have each of the
   four columns once, or if a row that isn't all blank has more or fewer cells than the header.
 - A wall appointment gets every instant at which the clock shows its time, and no other. It's called
   impossible exactly if the new edition has none, and newly ambiguous as defined above.
