@@ -1,12 +1,8 @@
 # Notes
 
 ## Open questions about the spec
-- **Should a late start just after New Year also refuse the wall times before it?** At +10:00,
-  `save +00:00 on January 1 at 03:00 in 2028` is in 2027 in UTC. So a wall appointment at 01:00 that
-  night gets a verdict, as the rule says, though the files can't say what saving was in force.
-- **Should a stray quote be named by the line on which its row starts?** Other wrong rows are. But a
-  stray quote or CR, like a byte that isn't UTF-8, is named by its own line, which is a later one if
-  a cell before it has a line break.
+- **Should `BYDAY=+2TU` be read as `2TU`?** iCalendar allows the plus sign, and some systems write it.
+  The ticket gives only 1 to 5 and -1, and refuses any other value, so for now it's a bad row.
 
 ## Rules that must always hold
 1. The stretches cover exactly the seconds at which the two editions' offsets differ.
@@ -14,12 +10,17 @@
 3. An appointment that's pinned to an instant keeps that instant.
 4. An impossible time is never repaired, and nobody picks one reading of an ambiguous time for me.
 5. If I'm told that an appointment is unchanged, neither its instant nor its local time has moved.
-6. Every appointment is reported once, or else the run is refused and I'm told which row is wrong.
+6. Every single appointment is reported once, and every series is reported, or else the run is
+   refused and I'm told which row is wrong.
 7. The clocks change on the day and at the time that the rules say.
 8. An appointment in 9999 never lengthens the list of stretches, and its verdict is as true as any
    other's.
 9. An appointment gets no verdict if either edition of its zone starts late in its year or after, and
    no other is refused for starting late.
+10. A series has exactly the dates that its rule gives, and each gets the verdict that it would get
+    alone.
+11. Every date that isn't unchanged is reported once. A series is called unchanged only if all its
+    dates are. An open series' dates end with `--horizon`, and the report marks it as open.
 
 ## Other rules that a user would notice
 - A time that's impossible in both editions is *now impossible*, with a note.
@@ -41,6 +42,8 @@
 - A zone that only one edition has is named and not compared. An appointment in it is a bad row.
 - A row that's refused for a late start gets one message. It names the old edition if that starts too
   late for this row, and otherwise the new one, with the year of that edition's late start.
+- A late start's year is taken in UTC even just after New Year, so a wall time earlier that night
+  may still get a verdict.
 - Zone names are single words, and are matched exactly. Keywords, pins and column names may be in
   either case.
 - The order of a zone's lines doesn't matter. Changes that are due at one moment make one
@@ -54,9 +57,21 @@
 - A file that isn't all UTF-8 is refused, and only the first line that isn't is named. No other
   encoding is guessed at, even in a column that's ignored.
 - Every bad appointment row is named, up to the first mistake in the CSV itself.
+- A bad row is named by the line on which it starts. But a stray quote or CR, like a byte that isn't
+  UTF-8, is named by its own line.
 - Appointments are reported in the file's order. Ids can't be blank, but may repeat. A row with only
   blank cells is skipped, even above the header. Every other row has to be as wide as the header.
-- Each of the four columns has to be there just once. Other columns may share a name.
+- Each of the four columns has to be there just once, and `repeat` once at most. Other columns may
+  share a name.
 - An appointment's time may have seconds, and after them `.000`. Any other fraction, 24:00 and a leap
   second are refused, and not rounded. A wall time can't have an offset.
 - An instant is never ambiguous or impossible, even if its new local time is one that's repeated.
+- A `repeat` cell is trimmed only at its ends, so a space inside it is refused, as is a `;` at its
+  end. `COUNT` and `INTERVAL` may have leading zeros, but no sign. `UNTIL` can't have the hour 24 or
+  a leap second. `WKST` is allowed with any `FREQ`.
+- An `UNTIL` in 9999 still ends its series if it comes before the end of the `--horizon` year. The
+  series is open all the same.
+- The limit of 10,000 dates counts an open series' dates through `--horizon`.
+- A series whose first date would be a bad row alone gets that message, whatever its rule says.
+- `--horizon` does nothing if no series is open. `--csv` has no summary and no line about open
+  series, so there only the `+` marks one.

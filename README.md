@@ -67,6 +67,10 @@ is a bad row if its zone starts late in either edition, and its year is that cha
 earlier. The change's year and an instant's are taken in UTC, and a wall time's as written. Start the
 rules earlier or, if there really was no saving to end, start that line later.
 
+That leaves a gap at New Year. At +10:00, a late start on January 1, 2028 at 03:00 is in 2027 in UTC.
+So a wall appointment at 01:00 that night gets a verdict, though the rules can't say what saving was
+in force.
+
 No other missing rule is noticed, and the stretches follow the rules as written, even in a zone that
 starts late.
 
