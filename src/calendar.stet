@@ -146,6 +146,13 @@ pub fn parse_instant(text: Str) -> Instant? {
   wall.seconds - (try parse_amount(text[sign_at..]))
 }
 
+// Reads a time as iCalendar writes it, such as 20270314T023000.
+pub fn parse_compact_time(text: Str) -> WallTime? {
+  (date, some(clock)) = text.cut('T') else return none
+  if date.size != 8 or clock.size != 6 or not text.is_ascii() { return none }
+  parse_wall_time("{date[..4]}-{date[4..6]}-{date[6..]}T{clock[..2]}:{clock[2..4]}:{clock[4..]}")
+}
+
 fn hours_and_minutes(seconds: Int) -> Text {
   "{(seconds / 3600).zero_pad(2)}:{(seconds / 60 % 60).zero_pad(2)}"
 }
