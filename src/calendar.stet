@@ -100,6 +100,39 @@ pub fn year_of(seconds: Int) -> Int {
   date_of(seconds).0
 }
 
+// Months are numbered without a break, from 0 for January 0000.
+pub spec fn month_start(month: Int) -> Int {
+  days_since_1970(month.floor_div(12), month.floor_mod(12) + 1, 1)
+}
+
+pub spec fn month_holding(day: Int) -> Int {
+  claim month_start(result) <= day < month_start(result + 1)
+
+  // Going by the average month is out by one at most.
+  near = 12 * 1970 + (day * 12 * years_per_cycle).floor_div(days_per_cycle)
+  if day < month_start(near) {
+    near - 1
+  } else if day < month_start(near + 1) {
+    near
+  } else {
+    near + 1
+  }
+}
+
+pub fn month_of(day: Int) -> Int {
+  claim result == month_holding(day)
+
+  (year, month, _) = date_of(day * seconds_per_day)
+  12 * year + month - 1
+}
+
+pub fn first_of_month(month: Int) -> Int {
+  claim result == month_start(month)
+  claim every day: Int { (result <= day) == (month <= month_holding(day)) }
+
+  day_number(month.floor_div(12), month.floor_mod(12) + 1, 1) else panic("every month has a 1st")
+}
+
 fn parse_sixtieths(text: Str) -> Int? {
   number = try text.parse_digits(10)
   if text.size == 2 and number < 60 { number } else { none }

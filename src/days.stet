@@ -16,7 +16,7 @@ pub type Choice =
 pub data YearlyDay { month: time.Month, choice: Choice }
 
 // Days are counted from 1970-01-01, which was a Thursday.
-spec fn falls_on(day: Int, weekday: Weekday) -> Bool {
+pub spec fn falls_on(day: Int, weekday: Weekday) -> Bool {
   (Int(Weekday.thursday) + day).floor_mod(7) == Int(weekday)
 }
 
@@ -43,7 +43,7 @@ fn first_on_or_after(weekday: Weekday, day: Int) -> Int {
   day + (Int(weekday) - Int(Weekday.thursday) - day).floor_mod(7)
 }
 
-fn last_on_or_before(weekday: Weekday, day: Int) -> Int {
+pub fn last_on_or_before(weekday: Weekday, day: Int) -> Int {
   claim falls_on(result, weekday) and day - 7 < result <= day
 
   first_on_or_after(weekday, day - 6)
