@@ -3,6 +3,7 @@ import csv
 import unicode
 import ./appointments { Appointment }
 import ./calendar { instant_text, local_text }
+import ./findings { Finding }
 import ./timeline { Occurrence }
 import ./verdicts { Outcome, Pin, Verdict }
 
@@ -63,28 +64,38 @@ fn note(pin: Pin, outcome: Outcome) -> Text {
   }
 }
 
-fn row(appointment: Appointment) -> List<Text> {
+// What one row of the report is about.
+data Entry { appointment: read Appointment, date: read Finding }
+
+fn entries_of(appointments: [Appointment]) -> List<Entry> {
+  appointments.flat_map(appointment => appointment.findings.listed.map(date => Entry {
+    appointment,
+    date,
+  }))
+}
+
+fn row(entry: Entry) -> List<Text> {
   claim result.size == header.size
-  claim result[0] == appointment.id and result[1] == appointment.zone
-  claim match appointment.pin {
+  claim result[0] == entry.appointment.id and result[1] == entry.appointment.zone
+  claim match entry.date.pin {
     :wall(wall) => result[2] == "wall" and result[3] == wall.text()
     :instant(instant) => result[2] == "instant" and result[3] == instant_text(instant)
   }
 
-  claim result[4] == appointment.outcome.verdict.label
-  claim result[5] == moving_side(appointment.pin, appointment.outcome.before)
-  claim result[6] == moving_side(appointment.pin, appointment.outcome.after)
+  claim result[4] == entry.date.outcome.verdict.label
+  claim result[5] == moving_side(entry.date.pin, entry.date.outcome.before)
+  claim result[6] == moving_side(entry.date.pin, entry.date.outcome.after)
 
-  pin = appointment.pin
-  outcome = appointment.outcome
+  pin = entry.date.pin
+  outcome = entry.date.outcome
   (kind, time) = match pin {
     :wall(wall) => ("wall", wall.text())
     :instant(instant) => ("instant", instant_text(instant))
   }
 
   [
-    appointment.id,
-    appointment.zone,
+    entry.appointment.id,
+    entry.appointment.zone,
     kind,
     time,
     outcome.verdict.label,
@@ -98,7 +109,7 @@ const header: List<Text> = ["id", "zone", "pin", "time", "verdict", "old", "new"
 
 fn summary(appointments: [Appointment]) -> Text {
   counts = Verdict.all.map(verdict => {
-    count = appointments.count(appointment => appointment.outcome.verdict == verdict)
+    count = appointments.count(appointment => appointment.findings.worst() == verdict)
     "{count.with_commas()} {verdict.label}"
   })
 
@@ -106,11 +117,12 @@ fn summary(appointments: [Appointment]) -> Text {
 }
 
 fn table_rows(appointments: [Appointment]) -> List<List<Text>> {
-  claim result.size == appointments.size + 1 and result[0] == header
-  claim every i, appointment in appointments { result[i + 1] == row(appointment) }
+  spec entries = entries_of(appointments)
+  claim result.size == entries.size + 1 and result[0] == header
+  claim every i, entry in entries { result[i + 1] == row(entry) }
 
   var rows: List<List<Text>> = [header]
-  for appointment in appointments { rows.push(row(appointment)) }
+  for entry in entries_of(appointments) { rows.push(row(entry)) }
   rows
 }
 
@@ -122,28 +134,29 @@ pub fn section(appointments: [Appointment]) -> Text {
 
 // Ids are written exactly as they came, so that a program can match them to its records.
 pub fn as_csv(appointments: [Appointment]) -> Text {
-  // A program that reads the CSV finds the header, and then each appointment's row once.
+  // A program that reads the CSV finds the header, and then each listed date's row once.
   spec table = csv.table_of(result, ',')
-  claim table.size == appointments.size + 1 and table[0] == header
-  claim every i, appointment in appointments { table[i + 1] == row(appointment) }
+  claim table.size == entries_of(appointments).size + 1 and table[0] == header
+  claim every i, entry in entries_of(appointments) { table[i + 1] == row(entry) }
 
+  entries = entries_of(appointments)
   var writer = csv.Writer.for_programs(',', line_ending: :lf)
   spec var written: List<List<Text>> = [header]
   writer.write_row(header)
   proof csv.written_table_grows(writer.pending_text(), "", written, 0, writer)
-  for done, appointment in appointments {
+  for done, entry in entries {
     invariant not writer.escapes_formulas()
       and writer.separator_byte() == ','
       and writer.is_between_rows()
     invariant written.size == done + 1 and written[0] == header
-    invariant every i in 0..done { written[i + 1] == row(appointments[i]) }
+    invariant every i in 0..done { written[i + 1] == row(entries[i]) }
     invariant every cells in written { cells.size == header.size }
 
     // The text so far reads back as the rows so far.
     invariant csv.is_written_table(writer.pending_text(), written, ',', false)
 
     spec before = writer.pending_text()
-    cells = row(appointment)
+    cells = row(entry)
     writer.write_row(cells)
     spec written = written + [cells]
     proof csv.written_table_grows(writer.pending_text(), before, written, done + 1, writer)

@@ -1,4 +1,10 @@
 import ./calendar { WallTime }
+import ./findings { Findings }
+
+fn single(pin: Pin, outcome: Outcome) -> Appointment {
+  listed: List<Finding> = [Finding { place: 1, pin, outcome }]
+  Appointment { id: "a", zone: "A", findings: Findings { listed, date_count: 1, last_year: 1970 } }
+}
 
 // The cells from "old" on, for an appointment at the wall time 0 that happens at these instants.
 fn wall_cells(before: List<Int>, after: List<Int>) -> Text {
@@ -8,8 +14,10 @@ fn wall_cells(before: List<Int>, after: List<Int>) -> Text {
     after: after.map(instant => Occurrence { instant, offset: -instant }),
   }
 
-  pin = Pin.wall(WallTime { seconds: 0 })
-  row(Appointment { id: "a", zone: "A", pin, outcome })[5..].join("|").replace("1970-01-01T", "")
+  appointment = single(:wall(WallTime { seconds: 0 }), outcome)
+  row(Entry { appointment, date: appointment.findings.listed[0] })[5..]
+    .join("|")
+    .replace("1970-01-01T", "")
 }
 
 test wall_cells {
@@ -45,7 +53,7 @@ test "the summary counts each verdict under its own name" {
     (:now_impossible, 1),
   ] {
     outcome = Outcome { verdict, before: [], after: [] }
-    appointments.grow_by(count, Appointment { id: "a", zone: "A", pin: :instant(0), outcome })
+    appointments.grow_by(count, single(:instant(0), outcome))
   }
 
   expect summary(appointments)

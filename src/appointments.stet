@@ -2,11 +2,12 @@
 import ./calendar
 import ./compiler { CompiledZone }
 import ./editions { Edition }
+import ./findings { Findings }
 import ./problems { Problem }
 import ./sheets { Row }
-import ./verdicts { Outcome, Pin }
+import ./verdicts { Pin }
 
-pub data Appointment { id: Text, zone: Text, pin: Pin, outcome: Outcome }
+pub data Appointment { id: Text, zone: Text, findings: Findings }
 
 // A report that left rows out could pass for a whole one, so one bad row refuses the file.
 pub data BadRows { problems: List<Problem> }
@@ -45,10 +46,10 @@ spec fn is_in_doubt(zone: CompiledZone?, instant: Int) -> Bool {
 spec fn Appointment.is_from(self, row: Row, old_edition: Edition, new_edition: Edition) -> Bool {
   @id == row.id
     and @zone == row.zone.trim()
-    and stated_pin(row) == @pin
+    and stated_pin(row) is some(pin)
     and old_edition.zones.get(@zone) is some(old_zone)
     and new_edition.zones.get(@zone) is some(new_zone)
-    and @outcome == verdicts.assess(@pin, old_zone.timeline, new_zone.timeline)
+    and @findings == findings.judge([pin], old_zone.timeline, new_zone.timeline)
 }
 
 fn problem_at(row: Row, message: Str) -> Problem { Problem { line: row.line, message } }
@@ -102,9 +103,13 @@ fn assess_row(row: Row, old_edition: Edition, new_edition: Edition) -> Appointme
   claim if fails problem { problem.line == row.line }
 
   // No instant gets a verdict while a saving that the rules leave out may be in force.
-  claim if succeeds and result.pin is :instant(instant) {
-    not is_in_doubt(old_edition.zones.get(result.zone), instant)
-      and not is_in_doubt(new_edition.zones.get(result.zone), instant)
+  claim if succeeds {
+    every one in result.findings.listed {
+      if one.pin is :instant(instant) {
+        not is_in_doubt(old_edition.zones.get(result.zone), instant)
+          and not is_in_doubt(new_edition.zones.get(result.zone), instant)
+      }
+    }
   }
 
   id = row.id
@@ -117,7 +122,7 @@ fn assess_row(row: Row, old_edition: Edition, new_edition: Edition) -> Appointme
     new_edition.zones.get(zone) else fail problem_at(row, "the new edition has no zone \"{zone}\"")
   check_start(row, pin, old_zone, "old")
   check_start(row, pin, new_zone, "new")
-  Appointment { id, zone, pin, outcome: verdicts.assess(pin, old_zone.timeline, new_zone.timeline) }
+  Appointment { id, zone, findings: findings.judge([pin], old_zone.timeline, new_zone.timeline) }
 }
 
 // Returns the appointments in the file's order, or fails with every bad row. Nothing is read past

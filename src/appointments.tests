@@ -25,10 +25,10 @@ test "a spreadsheet's export is read, whatever its other columns and their order
       + ",,,,\r\n"
       + " 1970-01-01T01:02+01:00 ,Bo,instant, A,b\r\n"
   )
-  expect found.map(one => (one.id, one.pin))
+  expect found.map(one => (one.id, one.findings.listed[0].pin))
     == [("a,1", :wall(WallTime { seconds: 60 })), ("b", :instant(120))]
-  expect found[0].outcome.before[0].instant == 60
-  expect found[0].outcome.after[0].instant == 60 - 3600
+  expect found[0].findings.listed[0].outcome.before[0].instant == 60
+  expect found[0].findings.listed[0].outcome.after[0].instant == 60 - 3600
 }
 
 test "other columns are ignored even if they share a name" {

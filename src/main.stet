@@ -105,15 +105,12 @@ fn read_inputs(options: Options) -> Inputs {
   Inputs { old_edition, new_edition, appointments: assessed }
 }
 
-// Booking systems write 9999-12-31 for "no date yet".
-const placeholder_year = 9999
-
-// True if neither edition names a later year, and no appointment before 9999 is in one.
+// True if neither edition names a later year, and no appointment's date before 9999 is in one.
 spec fn Inputs.end_by(self, year: Int) -> Bool {
   @old_edition.last_named_year <= year
     and @new_edition.last_named_year <= year
     and every appointment in @appointments {
-      if appointment.pin.is_dated_by(9998) { appointment.pin.is_dated_by(year) }
+      if appointment.findings.last_year is some(last) { last <= year }
     }
 }
 
@@ -122,8 +119,7 @@ fn Inputs.last_named_year(self) -> Int {
 
   var last: Int = max(@old_edition.last_named_year, @new_edition.last_named_year)
   for appointment in @appointments {
-    year = appointment.pin.year()
-    if year < placeholder_year { last = max(last, year) }
+    if appointment.findings.last_year is some(year) { last = max(last, year) }
   }
 
   last
@@ -189,7 +185,7 @@ fn main() -> u8 {
   claim every read_inputs(_) returned inputs {
     if io.write_stdout returned _ {
       result
-        == if every one in inputs.appointments { one.outcome.verdict is :unchanged } {
+        == if every one in inputs.appointments { one.findings.worst() is :unchanged } {
           0
         } else {
           1
@@ -212,6 +208,6 @@ fn main() -> u8 {
     return io.report(exit_lost_output, "zonediff: the output is incomplete: {e}")
   }
 
-  is_affected = inputs.appointments.any(one => one.outcome.verdict is not :unchanged)
+  is_affected = inputs.appointments.any(one => one.findings.worst() is not :unchanged)
   if is_affected { exit_affected } else { 0 }
 }

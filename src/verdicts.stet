@@ -23,6 +23,7 @@ pub fn Pin.year(self) -> Int {
   })
 }
 
+// From the mildest to the worst.
 pub table Verdict | label: Str {
   unchanged       | "unchanged"
   shifted         | "shifted"

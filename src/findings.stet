@@ -1,0 +1,100 @@
+// Judges each date of an appointment, and keeps what the report needs. Most of a long series'
+// dates are unchanged, and those aren't kept.
+import ./timeline { Timeline }
+import ./verdicts { Outcome, Pin, Verdict }
+
+// Booking systems write 9999-12-31 for "no date yet".
+const placeholder_year = 9999
+
+// A date that gets a row. Places are counted from 1.
+pub data Finding { place: Int, pin: Pin, outcome: Outcome }
+
+// `last_year` is the latest year before 9999 that any date is in, listed or not.
+pub data Findings { listed: List<Finding>, date_count: Size, last_year: Int? }
+
+pub spec fn Findings.has(self, verdict: Verdict) -> Bool {
+  any one in @listed { one.outcome.verdict == verdict }
+}
+
+pub fn Findings.worst(self) -> Verdict {
+  claim result
+    == if @has(:now_impossible) {
+      Verdict.now_impossible
+    } else if @has(:newly_ambiguous) {
+      Verdict.newly_ambiguous
+    } else if @has(:shifted) {
+      Verdict.shifted
+    } else {
+      Verdict.unchanged
+    }
+
+  var worst = Verdict.unchanged
+  for one in @listed {
+    if Int(one.outcome.verdict) > Int(worst) { worst = one.outcome.verdict }
+  }
+
+  worst
+}
+
+fn last_year_of(dates: [Pin]) -> Int? {
+  claim every date in dates {
+    if date.is_dated_by(9998) { result is some(year) and date.is_dated_by(year) }
+  }
+
+  claim if result is some(year) {
+    year < 9999 and any date in dates { date.is_dated_by(year) and not date.is_dated_by(year - 1) }
+  }
+
+  var last: Int? = none
+  for date in dates {
+    year = date.year()
+    if year < placeholder_year { last = max(last else year, year) }
+  }
+
+  last
+}
+
+pub fn judge(dates: [Pin], old_zone: Timeline, new_zone: Timeline) -> Findings {
+  require not dates.is_empty()
+  claim result.date_count == dates.size and result.last_year == last_year_of(dates)
+
+  // Each row is one of the dates, with the outcome that it would have alone, and none comes twice.
+  claim every one in result.listed {
+    1 <= one.place <= dates.size
+      and one.pin == dates[one.place - 1]
+      and one.outcome == verdicts.assess(one.pin, old_zone, new_zone)
+  }
+
+  claim every j in 0..result.listed.size {
+    every i in 0..j { result.listed[i].place < result.listed[j].place }
+  }
+
+  // No date that moves is left out, or hidden in an appointment that's called unchanged.
+  claim every i, date in dates {
+    if verdicts.assess(date, old_zone, new_zone).verdict is not :unchanged {
+      result.worst() is not :unchanged and any one in result.listed { one.place == i + 1 }
+    }
+  }
+
+  // There's always a row. An unchanged date has one only if it's the first, and stands alone.
+  claim result.listed.size > 0
+  claim every one in result.listed {
+    if one.outcome.verdict is :unchanged { one.place == 1 and result.listed.size == 1 }
+  }
+
+  var listed = List<Finding>()
+  for index, pin in dates {
+    outcome = verdicts.assess(pin, old_zone, new_zone)
+    if index > 0 and outcome.verdict is :unchanged { continue }
+    finding = Finding { place: index + 1, pin, outcome }
+
+    // The first date stands for the rest until one of them turns out to be affected.
+    if index == 0 or listed[0].outcome.verdict is :unchanged {
+      listed = [finding]
+    } else {
+      listed.push(finding)
+    }
+  }
+
+  Findings { listed, date_count: dates.size, last_year: last_year_of(dates) }
+}
