@@ -1,7 +1,7 @@
 // Writes the part of the report that's about appointments.
 import csv
 import unicode
-import ./appointments { Appointment }
+import ./appointments { Appointment, Bookings }
 import ./calendar { instant_text, local_text }
 import ./findings { Finding }
 import ./timeline { Occurrence }
@@ -74,17 +74,27 @@ fn entries_of(appointments: [Appointment]) -> List<Entry> {
   }))
 }
 
-fn row(entry: Entry) -> List<Text> {
-  claim result.size == header.size
+fn place(entry: Entry) -> Text {
+  count = entry.appointment.findings.date_count
+  match entry.appointment.kind {
+    :single => ""
+    :closed_series => "{entry.date.place} of {count}"
+    :open_series(_) => "{entry.date.place} of {count}+"
+  }
+}
+
+fn row(entry: Entry, has_repeats: Bool) -> List<Text> {
+  claim result.size == header(has_repeats).size
   claim result[0] == entry.appointment.id and result[1] == entry.appointment.zone
   claim match entry.date.pin {
     :wall(wall) => result[2] == "wall" and result[3] == wall.text()
     :instant(instant) => result[2] == "instant" and result[3] == instant_text(instant)
   }
 
-  claim result[4] == entry.date.outcome.verdict.label
-  claim result[5] == moving_side(entry.date.pin, entry.date.outcome.before)
-  claim result[6] == moving_side(entry.date.pin, entry.date.outcome.after)
+  claim if has_repeats { result[4] == place(entry) }
+  claim result[4 + Int(has_repeats)] == entry.date.outcome.verdict.label
+  claim result[5 + Int(has_repeats)] == moving_side(entry.date.pin, entry.date.outcome.before)
+  claim result[6 + Int(has_repeats)] == moving_side(entry.date.pin, entry.date.outcome.after)
 
   pin = entry.date.pin
   outcome = entry.date.outcome
@@ -93,7 +103,7 @@ fn row(entry: Entry) -> List<Text> {
     :instant(instant) => ("instant", instant_text(instant))
   }
 
-  [
+  var cells: List<Text> = [
     entry.appointment.id,
     entry.appointment.zone,
     kind,
@@ -103,9 +113,18 @@ fn row(entry: Entry) -> List<Text> {
     moving_side(pin, outcome.after),
     note(pin, outcome),
   ]
+  if has_repeats { cells.insert(series_column, place(entry)) }
+  cells
 }
 
-const header: List<Text> = ["id", "zone", "pin", "time", "verdict", "old", "new", "note"]
+// Only a file with a `repeat` column gets this one, after `time`.
+const series_column = 4
+
+fn header(has_repeats: Bool) -> List<Text> {
+  var names: List<Text> = ["id", "zone", "pin", "time", "verdict", "old", "new", "note"]
+  if has_repeats { names.insert(series_column, "series") }
+  names
+}
 
 fn summary(appointments: [Appointment]) -> Text {
   counts = Verdict.all.map(verdict => {
@@ -116,47 +135,62 @@ fn summary(appointments: [Appointment]) -> Text {
   "{appointments.size.with_noun("appointment", "appointments")}: {counts.join(", ")}"
 }
 
-fn table_rows(appointments: [Appointment]) -> List<List<Text>> {
-  spec entries = entries_of(appointments)
-  claim result.size == entries.size + 1 and result[0] == header
-  claim every i, entry in entries { result[i + 1] == row(entry) }
+fn horizon_line(appointments: [Appointment]) -> Text {
+  for appointment in appointments {
+    if appointment.kind is :open_series(horizon) {
+      return "Open series were checked only through {horizon}.\n"
+    }
+  }
 
-  var rows: List<List<Text>> = [header]
-  for entry in entries_of(appointments) { rows.push(row(entry)) }
+  ""
+}
+
+fn table_rows(bookings: Bookings) -> List<List<Text>> {
+  spec entries = entries_of(bookings.appointments)
+  claim result.size == entries.size + 1 and result[0] == header(bookings.has_repeats)
+  claim every i, entry in entries { result[i + 1] == row(entry, bookings.has_repeats) }
+
+  var rows: List<List<Text>> = [header(bookings.has_repeats)]
+  for entry in entries_of(bookings.appointments) { rows.push(row(entry, bookings.has_repeats)) }
   rows
 }
 
-pub fn section(appointments: [Appointment]) -> Text {
-  claim result.contains(unicode.format_table(table_rows(appointments), []))
+pub fn section(bookings: Bookings) -> Text {
+  claim result.contains(unicode.format_table(table_rows(bookings), []))
 
-  "Appointments\n{unicode.format_table(table_rows(appointments), [])}{summary(appointments)}\n"
+  ending = "{summary(bookings.appointments)}\n{horizon_line(bookings.appointments)}"
+  "Appointments\n{unicode.format_table(table_rows(bookings), [])}{ending}"
 }
 
 // Ids are written exactly as they came, so that a program can match them to its records.
-pub fn as_csv(appointments: [Appointment]) -> Text {
+pub fn as_csv(bookings: Bookings) -> Text {
   // A program that reads the CSV finds the header, and then each listed date's row once.
   spec table = csv.table_of(result, ',')
-  claim table.size == entries_of(appointments).size + 1 and table[0] == header
-  claim every i, entry in entries_of(appointments) { table[i + 1] == row(entry) }
+  claim table.size == entries_of(bookings.appointments).size + 1
+  claim table[0] == header(bookings.has_repeats)
+  claim every i, entry in entries_of(bookings.appointments) {
+    table[i + 1] == row(entry, bookings.has_repeats)
+  }
 
-  entries = entries_of(appointments)
+  names = header(bookings.has_repeats)
+  entries = entries_of(bookings.appointments)
   var writer = csv.Writer.for_programs(',', line_ending: :lf)
-  spec var written: List<List<Text>> = [header]
-  writer.write_row(header)
+  spec var written: List<List<Text>> = [names]
+  writer.write_row(names)
   proof csv.written_table_grows(writer.pending_text(), "", written, 0, writer)
   for done, entry in entries {
     invariant not writer.escapes_formulas()
       and writer.separator_byte() == ','
       and writer.is_between_rows()
-    invariant written.size == done + 1 and written[0] == header
-    invariant every i in 0..done { written[i + 1] == row(entries[i]) }
-    invariant every cells in written { cells.size == header.size }
+    invariant written.size == done + 1 and written[0] == names
+    invariant every i in 0..done { written[i + 1] == row(entries[i], bookings.has_repeats) }
+    invariant every cells in written { cells.size == names.size }
 
     // The text so far reads back as the rows so far.
     invariant csv.is_written_table(writer.pending_text(), written, ',', false)
 
     spec before = writer.pending_text()
-    cells = row(entry)
+    cells = row(entry, bookings.has_repeats)
     writer.write_row(cells)
     spec written = written + [cells]
     proof csv.written_table_grows(writer.pending_text(), before, written, done + 1, writer)

@@ -3,7 +3,12 @@ import ./findings { Findings }
 
 fn single(pin: Pin, outcome: Outcome) -> Appointment {
   listed: List<Finding> = [Finding { place: 1, pin, outcome }]
-  Appointment { id: "a", zone: "A", findings: Findings { listed, date_count: 1, last_year: 1970 } }
+  Appointment {
+    id: "a",
+    zone: "A",
+    kind: :single,
+    findings: Findings { listed, date_count: 1, last_year: 1970 },
+  }
 }
 
 // The cells from "old" on, for an appointment at the wall time 0 that happens at these instants.
@@ -15,7 +20,7 @@ fn wall_cells(before: List<Int>, after: List<Int>) -> Text {
   }
 
   appointment = single(:wall(WallTime { seconds: 0 }), outcome)
-  row(Entry { appointment, date: appointment.findings.listed[0] })[5..]
+  row(Entry { appointment, date: appointment.findings.listed[0] }, has_repeats: false)[5..]
     .join("|")
     .replace("1970-01-01T", "")
 }

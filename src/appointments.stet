@@ -1,13 +1,22 @@
 // Reads the appointments from CSV, and assesses each under both editions.
+import time { Year }
 import ./calendar
 import ./compiler { CompiledZone }
 import ./editions { Edition }
 import ./findings { Findings }
 import ./problems { Problem }
+import ./repeats
+import ./series { Series }
 import ./sheets { Row }
 import ./verdicts { Pin }
 
-pub data Appointment { id: Text, zone: Text, findings: Findings }
+// An open series was checked only through the horizon.
+pub type Kind = single | closed_series | open_series(horizon: Year)
+
+pub data Appointment { id: Text, zone: Text, kind: Kind, findings: Findings }
+
+// `has_repeats` is true if the file has a `repeat` column, even one that's all blank.
+pub data Bookings { appointments: List<Appointment> = [], has_repeats: Bool = false }
 
 // A report that left rows out could pass for a whole one, so one bad row refuses the file.
 pub data BadRows { problems: List<Problem> }
@@ -23,18 +32,37 @@ spec fn stated_pin(row: Row) -> Pin? {
   }
 }
 
+// The series that a row with this pin states, if its rule can be read.
+spec fn stated_series(row: Row, pin: Pin) -> Series? {
+  if repeats.read(row.repeat) returns repeat {
+    match pin {
+      :wall(first) => Series { repeat, first, fixed_offset: none }
+      :instant(_) => {
+        (first, offset) = try calendar.parse_time_and_offset(row.time.trim())
+        Series { repeat, first, fixed_offset: offset }
+      }
+    }
+  } else {
+    none
+  }
+}
+
 // True unless the zone starts late in the pin's year or after it.
 spec fn starts_in_time(zone: CompiledZone, pin: Pin) -> Bool {
   if zone.late_start is some(start) { not pin.is_dated_by(calendar.year_of(start)) }
 }
 
-spec fn is_good(row: Row, old_edition: Edition, new_edition: Edition) -> Bool {
+spec fn is_good(row: Row, old_edition: Edition, new_edition: Edition, horizon: Year?) -> Bool {
   not row.id.is_blank()
     and stated_pin(row) is some(pin)
     and old_edition.zones.get(row.zone.trim()) is some(old_zone)
     and new_edition.zones.get(row.zone.trim()) is some(new_zone)
     and starts_in_time(old_zone, pin)
     and starts_in_time(new_zone, pin)
+    and if not row.repeat.is_blank() {
+      stated_series(row, pin) is some(stated)
+        and stated.is_sound(old_zone.timeline, new_zone.timeline, horizon)
+    }
 }
 
 // True if the zone ends a saving that no line began at this instant or later.
@@ -43,13 +71,30 @@ spec fn is_in_doubt(zone: CompiledZone?, instant: Int) -> Bool {
 }
 
 // True if the appointment is this row's, and was assessed under its own zone's two tables.
-spec fn Appointment.is_from(self, row: Row, old_edition: Edition, new_edition: Edition) -> Bool {
+spec fn Appointment.is_from(
+  self,
+  row: Row,
+  old_edition: Edition,
+  new_edition: Edition,
+  horizon: Year?,
+) -> Bool {
   @id == row.id
     and @zone == row.zone.trim()
     and stated_pin(row) is some(pin)
     and old_edition.zones.get(@zone) is some(old_zone)
     and new_edition.zones.get(@zone) is some(new_zone)
-    and @findings == findings.judge([pin], old_zone.timeline, new_zone.timeline)
+    and if row.repeat.is_blank() {
+      @kind is :single and @findings == findings.judge([pin], old_zone.timeline, new_zone.timeline)
+    } else {
+      stated_series(row, pin) is some(stated)
+        and stated.dates(old_zone.timeline, new_zone.timeline, horizon) returns dates
+        and @findings == findings.judge(dates, old_zone.timeline, new_zone.timeline)
+        and if stated.has_no_real_end() {
+          @kind is :open_series(year) and horizon == year
+        } else {
+          @kind is :closed_series
+        }
+    }
 }
 
 fn problem_at(row: Row, message: Str) -> Problem { Problem { line: row.line, message } }
@@ -80,6 +125,17 @@ fn read_pin(row: Row) -> Pin {
   fail problem_at(row, "expected the pin \"wall\" or \"instant\", but found \"{kind}\"")
 }
 
+// An instant series repeats on the offset that its time is written with, which a Pin doesn't keep.
+fn read_series(row: Row, pin: Pin) -> Series {
+  claim if succeeds { stated_series(row, pin) == result } else { stated_series(row, pin) is none }
+
+  repeat = repeats.read(row.repeat)
+  if pin is :wall(first) { return Series { repeat, first, fixed_offset: none } }
+  (first, offset) =
+    calendar.parse_time_and_offset(row.time.trim()) else panic("the pin was read from it")
+  Series { repeat, first, fixed_offset: offset }
+}
+
 // The rules can't say what saving was in force before a late start.
 fn check_start(row: Row, pin: Pin, zone: CompiledZone, edition_name: Str) {
   claim succeeds == starts_in_time(zone, pin)
@@ -97,9 +153,9 @@ fn check_start(row: Row, pin: Pin, zone: CompiledZone, edition_name: Str) {
   }
 }
 
-fn assess_row(row: Row, old_edition: Edition, new_edition: Edition) -> Appointment {
-  claim succeeds == is_good(row, old_edition, new_edition)
-  claim if succeeds { result.is_from(row, old_edition, new_edition) }
+fn assess_row(row: Row, old_edition: Edition, new_edition: Edition, horizon: Year?) -> Appointment {
+  claim succeeds == is_good(row, old_edition, new_edition, horizon)
+  claim if succeeds { result.is_from(row, old_edition, new_edition, horizon) }
   claim if fails problem { problem.line == row.line }
 
   // No instant gets a verdict while a saving that the rules leave out may be in force.
@@ -120,23 +176,52 @@ fn assess_row(row: Row, old_edition: Edition, new_edition: Edition) -> Appointme
     old_edition.zones.get(zone) else fail problem_at(row, "the old edition has no zone \"{zone}\"")
   new_zone =
     new_edition.zones.get(zone) else fail problem_at(row, "the new edition has no zone \"{zone}\"")
+
+  // If the rules start in time for a series' first date, they do for the rest.
   check_start(row, pin, old_zone, "old")
   check_start(row, pin, new_zone, "new")
-  Appointment { id, zone, findings: findings.judge([pin], old_zone.timeline, new_zone.timeline) }
+  if row.repeat.is_blank() {
+    found = findings.judge([pin], old_zone.timeline, new_zone.timeline)
+    return Appointment { id, zone, kind: :single, findings: found }
+  }
+
+  stated = read_series(row, pin) catch bad { fail problem_at(row, bad.message) }
+  dates = stated.dates(old_zone.timeline, new_zone.timeline, horizon) catch bad {
+    fail problem_at(row, bad.message)
+  }
+
+  Appointment {
+    id,
+    zone,
+    kind: if stated.is_open() and horizon is some(year) {
+      :open_series(year)
+    } else {
+      :closed_series
+    },
+    findings: findings.judge(dates, old_zone.timeline, new_zone.timeline),
+  }
 }
 
 // Returns the appointments in the file's order, or fails with every bad row. Nothing is read past
 // a mistake in the CSV itself, such as a stray quote.
-pub fn assess_all(text: Str, old_edition: Edition, new_edition: Edition) -> List<Appointment> {
+pub fn assess_all(
+  text: Str,
+  old_edition: Edition,
+  new_edition: Edition,
+  horizon: Year?,
+) -> Bookings {
   spec file = sheets.read(text)
-  spec bad_rows = file.rows.filter(row => not is_good(row, old_edition, new_edition))
+  spec bad_rows = file.rows.filter(row => not is_good(row, old_edition, new_edition, horizon))
   claim succeeds == (file.mistake is none and bad_rows.is_empty())
 
   // Every row of the file is one appointment.
   claim if succeeds {
     sheets.has_every_row(file.rows, text)
-      and result.size == file.rows.size
-      and every i, row in file.rows { result[i].is_from(row, old_edition, new_edition) }
+      and result.has_repeats == sheets.has_repeat_column(text)
+      and result.appointments.size == file.rows.size
+      and every i, row in file.rows {
+        result.appointments[i].is_from(row, old_edition, new_edition, horizon)
+      }
   }
 
   // A refusal names each bad row and no good one, and then any mistake in the CSV.
@@ -151,15 +236,15 @@ pub fn assess_all(text: Str, old_edition: Edition, new_edition: Edition) -> List
   for done, row in sheet.rows {
     invariant problems.map(problem => problem.line)
       == sheet.rows[..done]
-        .filter(one => not is_good(one, old_edition, new_edition))
+        .filter(one => not is_good(one, old_edition, new_edition, horizon))
         .map(one => one.line)
     invariant if problems.is_empty() {
       appointments.size == done and every i in 0..done {
-        appointments[i].is_from(sheet.rows[i], old_edition, new_edition)
+        appointments[i].is_from(sheet.rows[i], old_edition, new_edition, horizon)
       }
     }
 
-    appointment = assess_row(row, old_edition, new_edition) catch problem {
+    appointment = assess_row(row, old_edition, new_edition, horizon) catch problem {
       problems.push(problem)
       continue
     }
@@ -169,5 +254,5 @@ pub fn assess_all(text: Str, old_edition: Edition, new_edition: Edition) -> List
 
   if sheet.mistake is some(mistake) { problems.push(mistake) }
   if not problems.is_empty() { fail BadRows { problems } }
-  appointments
+  Bookings { appointments, has_repeats: sheet.has_repeats }
 }

@@ -7,7 +7,7 @@ const plain_old = "zone A\nbase +00:00\nzone Gone\nbase +00:00"
 const plain_new = "zone A\nbase +01:00\nzone Added\nbase +00:00"
 
 fn read(text: Str, old_rules: Str = plain_old, new_rules: Str = plain_new) -> List<Appointment> {
-  assess_all(text, editions.read(old_rules), editions.read(new_rules))
+  assess_all(text, editions.read(old_rules), editions.read(new_rules), horizon: none).appointments
 }
 
 fn refusals(text: Str, old_rules: Str = plain_old, new_rules: Str = plain_new) -> List<Text> {
@@ -221,7 +221,7 @@ table Booking   | cells: Str                      | stops_reading: Bool {
 type Fillers = List<Filler> where it.size <= 3
 type BreakCount = Int where 0 <= it <= 2
 data Layout { fillers: Fillers, note_breaks: BreakCount, is_cr_lf: Bool }
-type Bookings = List<(Layout, Booking)> where it.size <= 6
+type DrawnRows = List<(Layout, Booking)> where it.size <= 6
 
 // Adds the blank rows and then the row itself, and returns the line on which that starts.
 fn add_row(edit text: Text, layout: Layout, cells: Str) -> Int {
@@ -240,7 +240,7 @@ fn refused_lines(text: Str) -> List<Int> {
 
 test "whatever is wrong with a row's cells, the line on which it starts is named" (
   header_layout: Layout,
-  bookings: Bookings,
+  bookings: DrawnRows,
 ) {
   var text = "", expected = List<Int>(), is_reading = true
   _ = add_row(edit text, header_layout, Header.sound.cells)

@@ -172,11 +172,15 @@ pub fn parse_wall_time(text: Str) -> WallTime? {
 }
 
 // Reads a wall time that's followed by Z or by an offset.
-pub fn parse_instant(text: Str) -> Instant? {
-  if text.strip_suffix("Z") is some(utc) { return (try parse_wall_time(utc)).seconds }
+pub fn parse_time_and_offset(text: Str) -> (WallTime, Amount)? {
+  if text.strip_suffix("Z") is some(utc) { return (try parse_wall_time(utc), 0) }
   sign_at = try text.bytes.find_last_where(byte => byte is '+' | '-')
-  wall = try parse_wall_time(text[..sign_at])
-  wall.seconds - (try parse_amount(text[sign_at..]))
+  (try parse_wall_time(text[..sign_at]), try parse_amount(text[sign_at..]))
+}
+
+pub fn parse_instant(text: Str) -> Instant? {
+  (wall, offset) = try parse_time_and_offset(text)
+  wall.seconds - offset
 }
 
 // Reads a time as iCalendar writes it, such as 20270314T023000.

@@ -6,7 +6,7 @@ import io
 import system
 import time
 import ./appointment_report
-import ./appointments { Appointment }
+import ./appointments { Bookings }
 import ./calendar
 import ./comparison { Years }
 import ./editions { Edition }
@@ -17,9 +17,10 @@ import ./zone_report
 data Options {
   old_rules: cli.File,        // the old edition of the rules
   new_rules: cli.File,        // the new edition
-  appointments: cli.File?,    // a CSV file with the columns id, zone, pin and time
+  appointments: cli.File?,    // a CSV file with the columns id, zone, pin, time and maybe repeat
   first_year: time.Year = 0,  // the first year to list
   last_year: time.Year?,      // the last year to list, by default the one after those in the files
+  horizon: time.Year?,        // the last year to check of a series that has no end
   tables: Bool,               // also list both transition tables
   csv: Bool,                  // print only the appointments, as CSV
 }
@@ -32,7 +33,8 @@ Options is cli.Cli {
   new_rules as "NEW",
   appointments as "APPOINTMENTS",
   first_year as "--from YEAR",
-  last_year as "--through YEAR"
+  last_year as "--through YEAR",
+  horizon as "--horizon YEAR"
 }
 
 const exit_affected: u8 = 1
@@ -74,7 +76,7 @@ fn read_edition(file: cli.File) -> Edition {
 }
 
 // All that the files say.
-type Inputs { old_edition: Edition, new_edition: Edition, appointments: List<Appointment> }
+type Inputs { old_edition: Edition, new_edition: Edition, bookings: Bookings }
 
 fn read_inputs(options: Options) -> Inputs {
   // The files aren't mixed up, and every appointment is kept.
@@ -87,29 +89,31 @@ fn read_inputs(options: Options) -> Inputs {
     match options.appointments {
       some(file) => any read_text(named) returned text {
         named == file
-          and appointments.assess_all(text, result.old_edition, result.new_edition) returns all
-          and result.appointments == all
+          and appointments.assess_all(
+            text, result.old_edition, result.new_edition, options.horizon,
+          ) returns all
+          and result.bookings == all
       }
-      none => result.appointments.is_empty()
+      none => result.bookings.appointments.is_empty()
     }
   }
 
   old_edition = read_edition(options.old_rules)
   new_edition = read_edition(options.new_rules)
-  file = options.appointments else return Inputs { old_edition, new_edition, appointments: [] }
+  file = options.appointments else return Inputs { old_edition, new_edition, bookings: Bookings {} }
   text = read_text(file)
-  assessed = appointments.assess_all(text, old_edition, new_edition) catch bad {
+  bookings = appointments.assess_all(text, old_edition, new_edition, options.horizon) catch bad {
     fail bad_lines(file, bad.problems)
   }
 
-  Inputs { old_edition, new_edition, appointments: assessed }
+  Inputs { old_edition, new_edition, bookings }
 }
 
 // True if neither edition names a later year, and no appointment's date before 9999 is in one.
 spec fn Inputs.end_by(self, year: Int) -> Bool {
   @old_edition.last_named_year <= year
     and @new_edition.last_named_year <= year
-    and every appointment in @appointments {
+    and every appointment in @bookings.appointments {
       if appointment.findings.last_year is some(last) { last <= year }
     }
 }
@@ -118,7 +122,7 @@ fn Inputs.last_named_year(self) -> Int {
   claim @end_by(result) and not @end_by(result - 1)
 
   var last: Int = max(@old_edition.last_named_year, @new_edition.last_named_year)
-  for appointment in @appointments {
+  for appointment in @bookings.appointments {
     if appointment.findings.last_year is some(year) { last = max(last, year) }
   }
 
@@ -141,7 +145,7 @@ fn listed_years(options: Options, inputs: Inputs) -> Years {
 
 fn report(options: Options, inputs: Inputs) -> Text {
   claim if options.csv {
-    result == appointment_report.as_csv(inputs.appointments)
+    result == appointment_report.as_csv(inputs.bookings)
   } else {
     range = listed_years(options, inputs)
     compared = comparison.compare(inputs.old_edition, inputs.new_edition, range)
@@ -149,10 +153,10 @@ fn report(options: Options, inputs: Inputs) -> Text {
   }
 
   claim if not options.csv and options.appointments is not none {
-    result.ends_with(appointment_report.section(inputs.appointments))
+    result.ends_with(appointment_report.section(inputs.bookings))
   }
 
-  if options.csv { return appointment_report.as_csv(inputs.appointments) }
+  if options.csv { return appointment_report.as_csv(inputs.bookings) }
   years = listed_years(options, inputs)
   var sections = List<Text>()
   if options.tables {
@@ -162,9 +166,7 @@ fn report(options: Options, inputs: Inputs) -> Text {
 
   zones = comparison.compare(inputs.old_edition, inputs.new_edition, years)
   sections.push(zone_report.stretches_section(zones, years))
-  if options.appointments is not none {
-    sections.push(appointment_report.section(inputs.appointments))
-  }
+  if options.appointments is not none { sections.push(appointment_report.section(inputs.bookings)) }
 
   sections.join("\n")
 }
@@ -185,7 +187,7 @@ fn main() -> u8 {
   claim every read_inputs(_) returned inputs {
     if io.write_stdout returned _ {
       result
-        == if every one in inputs.appointments { one.findings.worst() is :unchanged } {
+        == if every one in inputs.bookings.appointments { one.findings.worst() is :unchanged } {
           0
         } else {
           1
@@ -208,6 +210,6 @@ fn main() -> u8 {
     return io.report(exit_lost_output, "zonediff: the output is incomplete: {e}")
   }
 
-  is_affected = inputs.appointments.any(one => one.findings.worst() is not :unchanged)
+  is_affected = inputs.bookings.appointments.any(one => one.findings.worst() is not :unchanged)
   if is_affected { exit_affected } else { 0 }
 }

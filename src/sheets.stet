@@ -4,10 +4,11 @@ import system
 import ./problems { Problem }
 
 // The cells that an appointment needs, as they were written, and the line on which they start.
-pub data Row { line: Int, id: Text, zone: Text, pin: Text, time: Text }
+// `repeat` is empty if the file has no such column.
+pub data Row { line: Int, id: Text, zone: Text, pin: Text, time: Text, repeat: Text }
 
 // Nothing is read past a mistake in the header or in the CSV itself, such as a stray quote.
-pub data Sheet { rows: List<Row>, mistake: Problem? }
+pub data Sheet { rows: List<Row>, has_repeats: Bool, mistake: Problem? }
 
 spec fn is_filled(record: [List<u8>]) -> Bool {
   any value in record {
@@ -32,6 +33,15 @@ spec fn has_once(header: [List<u8>], column: [u8]) -> Bool {
   any index: Int { is_only_place(index, column, header) }
 }
 
+spec fn lacks(header: [List<u8>], column: [u8]) -> Bool {
+  every heading in header { heading.trim().lower_ascii() != column }
+}
+
+pub spec fn has_repeat_column(text: [u8]) -> Bool {
+  records = filled_records(csv.without_bom(text, true))
+  records.size > 0 and not lacks(records[0], "repeat")
+}
+
 // True if `text` is CSV, and leaves no doubt about which cell of a row is which.
 spec fn is_sound(text: [u8]) -> Bool {
   records = filled_records(text)
@@ -41,6 +51,7 @@ spec fn is_sound(text: [u8]) -> Bool {
     and has_once(records[0], "zone")
     and has_once(records[0], "pin")
     and has_once(records[0], "time")
+    and (has_once(records[0], "repeat") or lacks(records[0], "repeat"))
     and every record in records { record.size == records[0].size }
 }
 
@@ -56,6 +67,11 @@ spec fn is_copy(row: Row, header: [List<u8>], record: [List<u8>]) -> Bool {
     and is_under(row.zone, "zone", header, record)
     and is_under(row.pin, "pin", header, record)
     and is_under(row.time, "time", header, record)
+    and if lacks(header, "repeat") {
+      row.repeat == ""
+    } else {
+      is_under(row.repeat, "repeat", header, record)
+    }
 }
 
 // True if `rows` leaves out nothing that's under the header of `text`, and keeps its order.
@@ -115,18 +131,30 @@ fn find_column(header: [Text], column: Str, line: Int) -> Int {
   index
 }
 
+fn find_optional_column(header: [Text], column: Str, line: Int) -> Int? {
+  claim succeeds == (has_once(header, column) or lacks(header, column))
+  claim if succeeds { (result is none) == lacks(header, column) }
+  claim if succeeds and result is some(index) { is_only_place(index, column, header) }
+
+  if header.all(heading => heading.trim().lower_ascii() != column) { return none }
+  find_column(header, column, line)
+}
+
 pub fn read(text: Str) -> Sheet {
   claim (result.mistake is none) == is_sound(csv.without_bom(text, true))
   claim if result.mistake is none { has_every_row(result.rows, text) }
+  claim if result.mistake is none { result.has_repeats == has_repeat_column(text) }
 
   // A named reader won't do, since it judges the columns and the rows that are to be ignored.
-  var reader = csv.reader(text, ','), rows = List<Row>()
+  var reader = csv.reader(text, ','), rows = List<Row>(), has_repeats = false
   {
     header: List<Text> = if next_filled(edit reader) { copy reader.row } else { [] }
     id = find_column(header, "id", reader.line)
     zone = find_column(header, "zone", reader.line)
     pin = find_column(header, "pin", reader.line)
     time = find_column(header, "time", reader.line)
+    repeat = find_optional_column(header, "repeat", reader.line)
+    has_repeats = repeat is not none
 
     spec records = filled_records(csv.without_bom(text, true))
     while next_filled(edit reader) {
@@ -146,11 +174,12 @@ pub fn read(text: Str) -> Sheet {
         zone: cells[zone],
         pin: cells[pin],
         time: cells[time],
+        repeat: if repeat is some(index) { cells[index] } else { "" },
       })
     }
   } catch mistake {
-    return Sheet { rows, mistake }
+    return Sheet { rows, has_repeats, mistake }
   }
 
-  Sheet { rows, mistake: none }
+  Sheet { rows, has_repeats, mistake: none }
 }
