@@ -108,6 +108,42 @@ test "a mistake in the CSV refuses the good rows before it too" {
     == ["3: {csv.ErrorKind.unclosed_quote.message()}"]
 }
 
+test "a file may have one repeat column, wherever it stands, and no more" {
+  found = read(" Repeat ,id,zone,pin,time\nFREQ=DAILY;COUNT=3,a,A,wall,2028-01-01 10:00\n")
+  expect found.map(one => one.findings.date_count) == [3]
+  expect refusals("repeat,id,zone,pin,time,REPEAT\n")
+    == [`1: the header has more than one column "repeat"`]
+}
+
+test "every bad series is named, with one message" {
+  late = "\nzone Late\nbase +00:00\nsave +00:00 on May 1 at 00:00 in 2028"
+  text = """
+    id,zone,pin,time,repeat
+    a,A,wall,2028-01-01 10:00,FREQ=DAILY;;COUNT=0
+    good,Late,wall,2029-01-01 10:00,FREQ=DAILY;COUNT=2
+    b,Late,wall,2028-12-31 10:00,FREQ=DAILY;COUNT=2
+    c,Gone,wall,2028-01-01 10:00,FREQ=HOURLY
+    d,A,instant,2028-01-03T20:00-05:00,FREQ=WEEKLY;BYDAY=TU
+    e,A,wall,2028-01-04 10:00,FREQ=MONTHLY;BYDAY=2TU;COUNT=2
+    f,A,wall,2028-01-01 10:00,FREQ=DAILY;UNTIL=20271231
+    g,A,wall,0000-01-01 10:00,FREQ=DAILY;UNTIL=99981231
+    h,A,wall,9999-12-31 10:00,FREQ=DAILY;UNTIL=99991231
+    ,,,,FREQ=DAILY;COUNT=2
+    """
+  expect refusals(text, plain_old + late, plain_new + late) == [
+    "2: the repeat rule has an empty part",
+    `4: the old edition starts "Late" too late: in 2028, a line ends a saving that no line began, `
+      + "so start the rules earlier or, if there really was no saving to end, start that line later",
+    `5: the new edition has no zone "Gone"`,
+    "6: the first date doesn't fit BYDAY",
+    "7: the first date doesn't fit BYDAY",
+    "8: the first date is after UNTIL",
+    "9: the series has more than 10,000 dates",
+    "10: the series is open, so give --horizon YEAR to say how far to check it",
+    "11: the id is blank",
+  ]
+}
+
 // A zone's story is drawn in the order of time, and its rules are written from that. So the test
 // knows which change is the earliest, and its year, without reading any rule.
 const hour = 3600

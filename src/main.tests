@@ -647,3 +647,73 @@ test "a first date that doesn't fit BYDAY is refused" with scenarios {
     expect run_command("old new booked") == refused("booked:3: the first date doesn't fit BYDAY")
   })
 }
+
+test "a repeat column adds the series column, even if no row is a series" with scenarios {
+  rows = each("", "a,Asia/Tokyo,wall,2028-01-01 10:00, \n")
+  with_examples(() => {
+    write_file("booked", "id,zone,pin,time,repeat\n{rows}")
+    lines = run_command("old new booked --csv").stdout
+    expect lines.starts_with("id,zone,pin,time,series,verdict,old,new,note\n")
+    expect lines.contains("T10:00:00,,unchanged,") == (rows != "")
+
+    table = run_command("old new booked").stdout
+    expect table.contains("  series  ")
+    expect run_command("old new booked --horizon 2050").stdout == table
+  })
+}
+
+test "unchanged series exit with 0, and only an open one brings up the horizon" with scenarios {
+  (rule, place, ending) = each(
+    ("FREQ=DAILY;COUNT=10000", "1 of 10000", ""),
+    ("FREQ=DAILY", "1 of 1096+", "Open series were checked only through 2030.\n"),
+  )
+  with_examples(() => {
+    write_file("booked", "id,zone,pin,time,repeat\na,Asia/Tokyo,wall,2028-01-01 10:00,{rule}\n")
+    outcome = run_command("old new booked --horizon 2030")
+    expect outcome.exit_code == 0 and outcome.stdout.contains("  {place}  unchanged  ")
+    expect outcome.stdout.ends_with(
+      "\n1 appointment: 1 unchanged, 0 shifted, 0 newly ambiguous, 0 now impossible\n{ending}"
+    )
+  })
+}
+
+test "a series' dates lengthen the list, but for those in 9999" with scenarios {
+  with_examples(() => {
+    row = "a,Asia/Tokyo,wall,3999-06-01 10:00,FREQ=YEARLY;INTERVAL=3000;COUNT=3"
+    write_file("booked", "id,zone,pin,time,repeat\n{row}\n")
+    table = run_command("old new booked --from 6990").stdout
+    expect table.contains("more stretches after 7000,") and table.contains("1 of 3")
+  })
+}
+
+type DayOfYear = Int where 0 <= it < 366
+type NightHour = Int where 0 <= it <= 3
+type Few = Int where 1 <= it <= 30
+
+test "a series is reported as its dates would be, were each a row of its own" (
+  first_day: DayOfYear,
+  hour: NightHour,
+  interval: Few,
+  count: Few,
+  is_wall: Bool,
+) with scenarios {
+  rows = List.filled_by(count, index => {
+    seconds = calendar.start_of_year(2028) + ((first_day + index * interval) * 24 + hour) * 3600
+    shown = calendar.WallTime { seconds }.text()
+    "a,America/New_York,{if is_wall { "wall,{shown}" } else { "instant,{shown}-05:00" }}"
+  })
+
+  rule = "FREQ=DAILY;INTERVAL={interval};COUNT={count}"
+  with_examples(() => {
+    write_file("singles", "id,zone,pin,time,repeat\n{rows.join(",\n")},\n")
+    write_file("series", "id,zone,pin,time,repeat\n{rows[0]},{rule}\n")
+    alone = run_command("old new singles --csv")
+    lines = alone.stdout.lines()
+    placed =
+      List.filled_by(count, index => lines[index + 1].replace(",,", ",{index + 1} of {count},"))
+    affected = placed.filter(line => not line.contains(",unchanged,"))
+    expected = if affected.is_empty() { placed[0] } else { affected.join("\n") }
+    expect run_command("old new series --csv")
+      == CommandResult { exit_code: alone.exit_code, stdout: "{lines[0]}\n{expected}\n" }
+  })
+}

@@ -44,3 +44,16 @@ code=0
 test "$code" = 2
 test ! -s out
 test "$(grep -c 'expected the pin' err)" = 200000
+
+# A series of the greatest length in each zone. Every one meets the new gap in each of its 28 years.
+awk 'BEGIN {
+  print "id,zone,pin,time,repeat"
+  for (row = 0; row < 600; row++) print row ",Z" row ",wall,2028-01-01 02:30,FREQ=DAILY;COUNT=10000"
+}' > series
+code=0
+"$PROGRAM" old new series > out || code=$?
+test "$code" = 1
+test "$(tail -n 1 out)" = \
+  "600 appointments: 0 unchanged, 0 shifted, 0 newly ambiguous, 600 now impossible"
+test "$(grep -c 'of 10000  *now impossible' out)" = $((600 * 28))
+test "$(grep -c 'more stretches after 2056' out)" = 600
