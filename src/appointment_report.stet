@@ -68,6 +68,14 @@ fn note(pin: Pin, outcome: Outcome) -> Text {
 data Entry { appointment: read Appointment, date: read Finding }
 
 fn entries_of(appointments: [Appointment]) -> List<Entry> {
+  // No listed date is lost, and no row is added.
+  claim result.size == appointments.sum(appointment => appointment.findings.listed.size)
+  claim every appointment in appointments {
+    every date in appointment.findings.listed {
+      any entry in result { entry.appointment == appointment and entry.date == date }
+    }
+  }
+
   appointments.flat_map(appointment => appointment.findings.listed.map(date => Entry {
     appointment,
     date,

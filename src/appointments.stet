@@ -158,6 +158,15 @@ fn assess_row(row: Row, old_edition: Edition, new_edition: Edition, horizon: Yea
   claim if succeeds { result.is_from(row, old_edition, new_edition, horizon) }
   claim if fails problem { problem.line == row.line }
 
+  // No date of a series gets a row if it would be refused alone.
+  claim if succeeds
+      and old_edition.zones.get(result.zone) is some(old_zone)
+      and new_edition.zones.get(result.zone) is some(new_zone) {
+    every one in result.findings.listed {
+      starts_in_time(old_zone, one.pin) and starts_in_time(new_zone, one.pin)
+    }
+  }
+
   // No instant gets a verdict while a saving that the rules leave out may be in force.
   claim if succeeds {
     every one in result.findings.listed {

@@ -60,7 +60,14 @@ spec fn Series.is_on(self, pin: Pin, day: Int) -> Bool {
   }
 }
 
-pub spec fn Series.has_dates(
+spec fn is_before(early: Pin, late: Pin) -> Bool {
+  match early {
+    :wall(wall) => late is :wall(other) and wall.seconds < other.seconds
+    :instant(instant) => late is :instant(other) and instant < other
+  }
+}
+
+spec fn Series.has_dates(
   self,
   dates: [Pin],
   old_zone: Timeline,
@@ -136,6 +143,13 @@ pub fn Series.dates(
 ) -> List<Pin> {
   claim succeeds == @is_sound(old_zone, new_zone, horizon)
   claim if succeeds { @has_dates(result, old_zone, new_zone, horizon) }
+
+  // No date comes twice, or before the first.
+  claim if succeeds {
+    every j in 0..result.size {
+      every i in 0..j { is_before(result[i], result[j]) }
+    }
+  }
 
   // Whatever ends a series, the date that's on file is checked.
   claim if succeeds {

@@ -48,10 +48,72 @@ pub spec fn gives(repeat: Repeat, first: Int, day: Int) -> Bool {
 
 // Every day that the rule gives, from `first` up to but not including `end`.
 pub spec fn given_before(repeat: Repeat, first: Int, end: Int) -> [Int] {
+  claim every day in result { first <= day < end and gives(repeat, first, day) }
+  claim every j in 0..result.size {
+    every i in 0..j { result[i] < result[j] }
+  }
+
   decreases end - first
 
   if end <= first { return [] }
   given_before(repeat, first, end - 1) + if gives(repeat, first, end - 1) { [end - 1] } else { [] }
+}
+
+proof fn later_days_come_after(repeat: Repeat, first: Int, early: Int, late: Int) {
+  require early <= late
+
+  spec before = given_before(repeat, first, early)
+  spec after = given_before(repeat, first, late)
+  claim before.size <= after.size and after[..before.size] == before
+  claim every i in before.size..after.size { after[i] >= early }
+
+  decreases late - early
+
+  if early < late { later_days_come_after(repeat, first, early, late - 1) }
+}
+
+proof fn next_multiple(multiple: Int, step: Int) {
+  require step > 0 and multiple.floor_mod(step) == 0
+  claim (multiple + step).floor_mod(step) == 0
+  claim every between in multiple + 1..multiple + step { between.floor_mod(step) != 0 }
+}
+
+// Nothing is lost by jumping from the end of one of the rule's periods to the start of its next.
+proof fn skips_nothing(repeat: Repeat, first: Int, period: Int, end: Int, next: Int) {
+  spec passed = period - period_holding(repeat, first)
+  spec step = periods_apart(repeat)
+
+  require passed.floor_mod(step) == 0 and end <= next
+  require every day in end..next { period < period_holding(repeat, day) < period + step }
+
+  claim (passed + step).floor_mod(step) == 0
+  claim given_before(repeat, first, next) == given_before(repeat, first, end)
+
+  decreases next - end
+
+  next_multiple(passed, step)
+  if end < next {
+    prove not gives(repeat, first, next - 1)
+    skips_nothing(repeat, first, period, end, next - 1)
+  }
+}
+
+// A list that's full, or has gone past the last day, is the whole answer.
+proof fn can_stop(repeat: Repeat, first: Int, last: Int, most: Int, day: Int) {
+  spec found = given_before(repeat, first, day)
+  spec all = given_before(repeat, first, last + 1)
+
+  require found.size <= most and every one in found { one <= last }
+  require day > last or found.size == most
+
+  claim found == all[..min(most, all.size)]
+
+  if day > last {
+    later_days_come_after(repeat, first, last + 1, day)
+    prove if all.size < found.size { found[all.size] > last }
+  } else {
+    later_days_come_after(repeat, first, day, last + 1)
+  }
 }
 
 fn names(named: NamedDay, day: Int) -> Bool {
@@ -97,21 +159,38 @@ pub fn list(repeat: Repeat, first: Int, last: Int, most: Size) -> List<Int> {
   claim result == all[..min(most, all.size)]
 
   step = repeat.interval * if repeat.frequency is :yearly { 12 } else { 1 }
-  var found = List<Int>(), period = period_of(repeat, first)
-  days_into_period = first - start_of(repeat, period)
+  var found = List<Int>(), period = period_of(repeat, first), start = start_of(repeat, period)
+  days_into_period = first - start
   loop {
-    start = start_of(repeat, period)
-    for day in max(start, first)..start_of(repeat, period + 1) {
-      if day > last or found.size == most { return found }
+    invariant period >= period_holding(repeat, first) and start == start_of(repeat, period)
+    invariant (period - period_holding(repeat, first)).floor_mod(periods_apart(repeat)) == 0
+    invariant found == given_before(repeat, first, max(start, first))
+    invariant found.size <= most and every one in found { one <= last }
+
+    end = start_of(repeat, period + 1)
+    for day in max(start, first)..end {
+      invariant found == given_before(repeat, first, day)
+      invariant found.size <= most and every one in found { one <= last }
+
+      if day > last or found.size == most {
+        proof can_stop(repeat, first, last, most, day)
+        return found
+      }
+
       is_given = if repeat.by_day.is_empty() {
         day - start == days_into_period
       } else {
         repeat.by_day.any(named => names(named, day))
       }
 
+      prove period_holding(repeat, day) == period
+      prove is_given == fits(repeat, first, day)
+      prove is_given == gives(repeat, first, day)
       if is_given { found.push(day) }
     }
 
+    start = start_of(repeat, period + step)
+    proof skips_nothing(repeat, first, period, end, start)
     period += step
   }
 }
