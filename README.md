@@ -34,6 +34,7 @@ from the year 0000 through 9999. Leave out the appointments to see just the stre
 | Option | What it does |
 |-|-|
 | `--from YEAR`, `--through YEAR` | Choose the years to list, in UTC. By default the list ends one year after the last that the files name, leaving out any appointment in 9999 or later. Stretches outside it are counted, and no verdict depends on it |
+| `--horizon YEAR` | Checks open series through that year. It's needed if any series is open |
 | `--tables` | Also lists both transition tables |
 | `--csv` | Prints only the appointments, as CSV for another program. Ids are written as they came, even one that a spreadsheet would take for a formula |
 
@@ -76,7 +77,8 @@ starts late.
 
 ## Appointments
 
-A CSV file with the columns `id`, `zone`, `pin` and `time`. Other columns are ignored.
+A CSV file with the columns `id`, `zone`, `pin` and `time`, and perhaps `repeat`. Other columns are
+ignored.
 
 | `pin` | `time` | It keeps | `old` and `new` show |
 |-|-|-|-|
@@ -93,6 +95,43 @@ A CSV file with the columns `id`, `zone`, `pin` and `time`. Other columns are ig
 Booking systems write 9999-12-31 for "no date yet". So an appointment whose year, taken as above, is
 9999 or later doesn't lengthen the list of stretches. It keeps its row and its verdict, and counts in
 the summary and the exit code.
+
+## Series
+
+A row whose `repeat` cell isn't blank is a *series*, and its `time` is its first date. The cell holds
+an iCalendar rule such as `FREQ=WEEKLY;INTERVAL=2;BYDAY=MO,TH;COUNT=20`, in either case, with its
+parts in any order, and perhaps `RRULE:` before them. Quote the cell if it has a comma.
+
+| Part | How to write it |
+|-|-|
+| `FREQ` | `DAILY`, `WEEKLY`, `MONTHLY` or `YEARLY`. It's required |
+| `INTERVAL` | Every 1 (the default) to 10000 days, weeks, months or years, counted from the first date's |
+| `WKST` | The day on which weeks begin, by default `MO` |
+| `BYDAY` | `MO,TH` if weekly, or `2TU,-1FR` if monthly (1 to 5, or -1 for the last). Without it, the first date's weekday, day of the month, or month and day repeats |
+| `COUNT` | 1 to 10000 dates, including the first |
+| `UNTIL` | Instead of `COUNT`, and inclusive: `20281231` (that whole day) or `20281231T090000` on the series' clock, or the instant `20281231T140000Z`. A wall series reads that instant as local time, in whichever edition makes it later |
+
+A wall series repeats on its zone's clock, and an instant series on the fixed offset that its `time`
+is written with. A day that the calendar lacks, such as April 31, is passed over and not counted. A
+date that's named twice counts once, and so does a time that the clock skips or repeats. Dates stop
+with 9999 on the series' clock.
+
+A series with no end, or with `UNTIL` written in 9999, is *open*. `--horizon YEAR` ends open series,
+and no others, with that year on their clocks. A first date after that year is still kept.
+
+A series is a bad row if:
+- Its rule has any other part or value, or an empty or repeated part.
+- Its first date doesn't fit `BYDAY`, is after `UNTIL`, or would be a bad row alone.
+- It has more than 10,000 dates.
+- It's open, and there's no `--horizon`.
+
+Each date is judged as a single appointment would be, and counts likewise toward the exit code and the
+years to list. A series gets a row for each date that isn't unchanged, earliest first, or else just
+its first date's row. If the file has a `repeat` column, the table and `--csv` have a column `series`
+after `time`, with the date's place: `11 of 52`, or `11 of 52+` if the series is open.
+
+The summary counts a series once, under its worst verdict: now impossible, then newly ambiguous, then
+shifted. If any series is open, a last line says `Open series were checked only through 2030.`
 
 ## What's proved, and what's tested
 
@@ -116,8 +155,8 @@ and at the right second. `src/rule_meaning.stet` spells that out.
   reaches into the listed years gets one row, and each other is counted as earlier or later.
 - The report says that the editions agree exactly if they have the same zones, with the same offsets
   at every second from 0000 through 9999.
-- By default, the list ends one year after the last that either edition or any appointment before
-  9999 names, but not before `--from` or after 9999.
+- By default, the list ends one year after the last that either edition or any appointment's
+  date before 9999 names, but not before `--from` or after 9999.
 
 That a stretch isn't split for no reason is only tested, and so is the wording of a remark, with the
 count in it.
@@ -126,20 +165,37 @@ count in it.
 - Either every row that isn't all blank becomes one appointment, in order and under its own zone's
   tables, or the run is refused. Of the rows that were read, a refusal names each bad one and no
   good one.
-- A row with an id, a pin and its time, and a zone that both editions have is bad exactly if either
-  edition of that zone starts late in its year or after. So no instant appointment at or before a
-  late start gets a verdict.
+- A single appointment with an id, a pin and its time, and a zone that both editions have is bad
+  exactly if either edition of that zone starts late in its year or after. So no instant at or before
+  a late start gets a row, alone or in a series.
 - A text with no bad row is refused only if it isn't CSV, if its header doesn't have each of the
-  four columns once, or if a row that isn't all blank has more or fewer cells than the header.
+  four columns once or has `repeat` more than once, or if a row that isn't all blank has more or
+  fewer cells than the header.
 - A wall appointment gets every instant at which the clock shows its time, and no other. It's called
   impossible exactly if the new edition has none, and newly ambiguous as defined above.
 - An instant appointment keeps its instant, and is shifted exactly if the offsets differ there.
 - An appointment that's called unchanged has the same instants and local times in both editions.
-- Each gets one row, with its id, zone, pin, time and verdict. `old` and `new` have every reading,
-  however many, or else `none`. The output of `--csv` reads back as just those rows and the header.
+- A single appointment gets one row. A row has its id, zone, pin, time and verdict. `old` and `new`
+  have every reading, however many, or else `none`. The output of `--csv` reads back as just the rows
+  and the header.
 
 Only tested are reading a time from its cell, counting the file's lines, the zone, year and edition
 in a late start's message, and that the rows before a mistake in the CSV are all read.
+
+**The series.** The proofs start from the rule as it was read. `gives` in `src/series_days.stet` and
+`Series.days` in `src/series.stet` spell out what a rule means. It's proved that:
+- A series has exactly the dates that its rule gives, on its own clock and up to its end or the
+  horizon. They begin with its first date, and are in order, with none twice.
+- A series whose rule is read, and whose first date would be good alone, is refused exactly if that
+  date doesn't fit `BYDAY` or is after `UNTIL`, if it has more than 10,000 dates, or if it's open with
+  no horizon.
+- Each date gets the verdict that it would get alone. Each that isn't unchanged gets one row, and if
+  there's none, the first date does.
+- A series' verdict is the worst of its dates', so it's unchanged only if they all are.
+
+Only tested are reading a rule from its cell, the words of a refusal and of the `series` cell, and the
+line about open series. The days are also tested against a model that turns the calendar a day at a
+time.
 
 **The run.** It's proved that the report is made from the files that were named, with old and new
 the right way round, and has the parts above. Once the report is written, the exit code is 0 if
@@ -150,7 +206,8 @@ write gives 3.
 summary line, `--tables`, parsing the options and printing the error messages. Ten real zones are
 checked against saved transitions. Where the tz database's source is installed, the whole program is
 also compared with Python's zoneinfo on the world's rules. A run with 600 changed zones and 200,000
-appointments takes about 2 seconds and 470 MB.
+appointments takes about 2 seconds and 500 MB. If each is a series of 52 weeks, it takes about
+5 seconds and 1 GB. Time grows with the dates, and memory with the rows that are reported.
 
 **Checked at run time:** that arithmetic doesn't overflow and indexes are in range, wherever that
 isn't proved.
