@@ -67,19 +67,27 @@ fn note(pin: Pin, outcome: Outcome) -> Text {
 // What one row of the report is about.
 data Entry { appointment: read Appointment, date: read Finding }
 
+spec fn row_count(appointments: [Appointment]) -> Int {
+  appointments.sum(appointment => appointment.findings.listed.size)
+}
+
 fn entries_of(appointments: [Appointment]) -> List<Entry> {
-  // No listed date is lost, and no row is added.
-  claim result.size == appointments.sum(appointment => appointment.findings.listed.size)
-  claim every appointment in appointments {
-    every date in appointment.findings.listed {
-      any entry in result { entry.appointment == appointment and entry.date == date }
+  // Each listed date comes once, in the file's order and then in its series' own.
+  claim result.size == row_count(appointments)
+  claim every i, appointment in appointments {
+    every k, date in appointment.findings.listed {
+      result.get(row_count(appointments[..i]) + k) is some(entry)
+        and entry.appointment == appointment
+        and entry.date == date
     }
   }
 
-  appointments.flat_map(appointment => appointment.findings.listed.map(date => Entry {
-    appointment,
-    date,
-  }))
+  var entries = List<Entry>()
+  for appointment in appointments {
+    for date in appointment.findings.listed { entries.push(Entry { appointment, date }) }
+  }
+
+  entries
 }
 
 fn place(entry: Entry) -> Text {
