@@ -195,12 +195,8 @@ pub fn as_csv(bookings: Bookings) -> Text {
   writer.write_row(names)
   proof csv.written_table_grows(writer.pending_text(), "", written, 0, writer)
   for done, entry in entries {
-    invariant not writer.escapes_formulas()
-      and writer.separator_byte() == ','
-      and writer.is_between_rows()
     invariant written.size == done + 1 and written[0] == names
     invariant every i in 0..done { written[i + 1] == row(entries[i], bookings.has_repeats) }
-    invariant every cells in written { cells.size == names.size }
 
     // The text so far reads back as the rows so far.
     invariant csv.is_written_table(writer.pending_text(), written, ',', false)

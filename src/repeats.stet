@@ -1,5 +1,4 @@
-// Reads the rule in a `repeat` cell, which is a part of iCalendar's RRULE. README.md has the
-// format.
+// Reads the rule in a `repeat` cell, a subset of iCalendar's RRULE. README.md has the format.
 import ./calendar { WallTime }
 import ./days { Weekday }
 

@@ -72,12 +72,6 @@ proof fn later_days_come_after(repeat: Repeat, first: Int, early: Int, late: Int
   if early < late { later_days_come_after(repeat, first, early, late - 1) }
 }
 
-proof fn next_multiple(multiple: Int, step: Int) {
-  require step > 0 and multiple.floor_mod(step) == 0
-  claim (multiple + step).floor_mod(step) == 0
-  claim every between in multiple + 1..multiple + step { between.floor_mod(step) != 0 }
-}
-
 // Nothing is lost by jumping from the end of one of the rule's periods to the start of its next.
 proof fn skips_nothing(repeat: Repeat, first: Int, period: Int, end: Int, next: Int) {
   spec passed = period - period_holding(repeat, first)
@@ -91,11 +85,7 @@ proof fn skips_nothing(repeat: Repeat, first: Int, period: Int, end: Int, next: 
 
   decreases next - end
 
-  next_multiple(passed, step)
-  if end < next {
-    prove not gives(repeat, first, next - 1)
-    skips_nothing(repeat, first, period, end, next - 1)
-  }
+  if end < next { skips_nothing(repeat, first, period, end, next - 1) }
 }
 
 // A list that's full, or has gone past the last day, is the whole answer.
@@ -108,12 +98,7 @@ proof fn can_stop(repeat: Repeat, first: Int, last: Int, most: Int, day: Int) {
 
   claim found == all[..min(most, all.size)]
 
-  if day > last {
-    later_days_come_after(repeat, first, last + 1, day)
-    prove if all.size < found.size { found[all.size] > last }
-  } else {
-    later_days_come_after(repeat, first, day, last + 1)
-  }
+  if day <= last { later_days_come_after(repeat, first, day, last + 1) }
 }
 
 fn names(named: NamedDay, day: Int) -> Bool {
