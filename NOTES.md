@@ -1,8 +1,10 @@
 # Notes
 
 ## Open questions about the spec
-- **Should `BYDAY=+2TU` be read as `2TU`?** iCalendar allows the plus sign, and some systems write it.
-  The ticket gives only 1 to 5 and -1, and refuses any other value, so for now it's a bad row.
+- **How should a series be reported if all its dates are cancelled?** A cancelled date gets no row, but
+  rule 6 says that every series is reported. For now it gets one row with no date: `time`, `old` and
+  `new` are empty, `series` is `0 of 3`, and a note says why. It counts as unchanged. A program that
+  reads `--csv` has to allow for the empty `time`.
 
 ## Rules that must always hold
 1. The stretches cover exactly the seconds at which the two editions' offsets differ.
@@ -17,10 +19,13 @@
    other's.
 9. An appointment gets no verdict if either edition of its zone starts late in its year or after, and
    no other is refused for starting late.
-10. A series has exactly the dates that its rule gives, and each gets the verdict that it would get
-    alone.
-11. Every date that isn't unchanged is reported once. A series is called unchanged only if all its
-    dates are. An open series' dates end with `--horizon`, and the report marks it as open.
+10. A series has exactly the dates that its rule gives, and each that isn't cancelled gets the verdict
+    that it would get alone.
+11. Every date that's neither cancelled nor unchanged is reported once. A series is called unchanged
+    only if it has no such date. An open series' dates end with `--horizon`, and the report marks it
+    as open.
+12. I'm never told that a cancelled date moves.
+13. Cancelling a date changes no other date's time, place or verdict.
 
 ## Other rules that a user would notice
 - A time that's impossible in both editions is *now impossible*, with a note.
@@ -61,8 +66,8 @@
   UTF-8, is named by its own line.
 - Appointments are reported in the file's order. Ids can't be blank, but may repeat. A row with only
   blank cells is skipped, even above the header. Every other row has to be as wide as the header.
-- Each of the four columns has to be there just once, and `repeat` once at most. Other columns may
-  share a name.
+- Each of the four columns has to be there just once, and `repeat` and `except` once at most. Other
+  columns may share a name.
 - An appointment's time may have seconds, and after them `.000`. Any other fraction, 24:00 and a leap
   second are refused, and not rounded. A wall time can't have an offset.
 - An instant is never ambiguous or impossible, even if its new local time is one that's repeated.
@@ -73,5 +78,8 @@
   series is open all the same.
 - The limit of 10,000 dates counts an open series' dates through `--horizon`.
 - A series whose first date would be a bad row alone gets that message, whatever its rule says.
+- Cancelling a first date doesn't mend it: it still has to fit `BYDAY` and `UNTIL`, and its zone has to
+  start in time. A row's `except` cell is blamed only if the rest is good, and only for one item.
+- If a series' first date is cancelled and the rest are unchanged, the first that's left gets the row.
 - `--horizon` does nothing if no series is open. `--csv` has no summary and no line about open
   series, so there only the `+` marks one.
