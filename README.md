@@ -107,7 +107,7 @@ parts in any order, and perhaps `RRULE:` before them. Quote the cell if it has a
 | `FREQ` | `DAILY`, `WEEKLY`, `MONTHLY` or `YEARLY`. It's required |
 | `INTERVAL` | Every 1 (the default) to 10000 days, weeks, months or years, counted from the first date's |
 | `WKST` | The day on which weeks begin, by default `MO` |
-| `BYDAY` | `MO,TH` if weekly, or `2TU,-1FR` if monthly (1 to 5, or -1 for the last). Without it, the first date's weekday, day of the month, or month and day repeats |
+| `BYDAY` | `MO,TH` if weekly, or `2TU,-1FR` if monthly (1 to 5, with or without `+`, or -1 for the last). Without it, the first date's weekday, day of the month, or month and day repeats |
 | `COUNT` | 1 to 10000 dates, including the first |
 | `UNTIL` | Instead of `COUNT`, and inclusive: `20281231` (that whole day) or `20281231T090000` on the series' clock, or the instant `20281231T140000Z`. A wall series reads that instant as local time, in whichever edition makes it later |
 

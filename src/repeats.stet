@@ -52,9 +52,10 @@ fn parse_monthly_day(item: Str) -> NamedDay? {
     return NamedDay { weekday: try parse_weekday(code), which: :last }
   }
 
-  digit = item.first_bytes(1)
+  unsigned = item.trim_prefix("+")
+  digit = unsigned.first_bytes(1)
   ordinal = try Ordinal.of(try digit.parse_digits(10))
-  NamedDay { weekday: try parse_weekday(item.trim_prefix(digit)), which: :nth(ordinal) }
+  NamedDay { weekday: try parse_weekday(unsigned.trim_prefix(digit)), which: :nth(ordinal) }
 }
 
 fn read_named_day(item: Str, frequency: Frequency) -> NamedDay {

@@ -40,9 +40,20 @@ test "a day has a number just if the rule is monthly" {
     expect refusal("FREQ=WEEKLY;BYDAY=MO,{bad}").ends_with("weekly BYDAY, but found \"{bad}\"")
   }
 
-  for bad in ["", "MO", "0MO", "6MO", "-2MO", "+1MO", "11MO", "-11MO", "1", "-1", "éMO"] {
+  for bad in ["", "MO", "0MO", "6MO", "-2MO", "11MO", "-11MO", "1", "-1", "éMO"] {
     expect refusal("FREQ=MONTHLY;BYDAY=1MO,{bad}").ends_with("monthly BYDAY, but found \"{bad}\"")
   }
+}
+
+test "a monthly day's number from 1 to 5 may have a plus sign" {
+  number = each(1..=5)
+  expect read("FREQ=MONTHLY;BYDAY=+{number}TU") == read("FREQ=MONTHLY;BYDAY={number}TU")
+}
+
+test "any other plus sign in BYDAY is refused" {
+  bad = each("+", "+MO", "+1", "+0MO", "+6MO", "+11MO", "++1MO", "+-1MO", "-+1MO", "1+MO")
+  expect refusal("FREQ=MONTHLY;BYDAY={bad}").ends_with("monthly BYDAY, but found \"{bad}\"")
+  expect refusal("FREQ=WEEKLY;BYDAY=+1MO").ends_with(`weekly BYDAY, but found "+1MO"`)
 }
 
 test "an UNTIL that would have to be guessed at or repaired is refused" {
