@@ -64,11 +64,12 @@ fn note(pin: Pin, outcome: Outcome) -> Text {
   }
 }
 
-// What one row of the report is about.
-data Entry { appointment: read Appointment, date: read Finding }
+// What one row of the report is about. Every series is reported, so one whose dates are all
+// cancelled gets a row with no date.
+data Entry { appointment: read Appointment, date: read Finding? }
 
 spec fn row_count(appointments: [Appointment]) -> Int {
-  appointments.sum(appointment => appointment.findings.listed.size)
+  appointments.sum(appointment => max(appointment.findings.listed.size, 1))
 }
 
 fn entries_of(appointments: [Appointment]) -> List<Entry> {
@@ -82,8 +83,18 @@ fn entries_of(appointments: [Appointment]) -> List<Entry> {
     }
   }
 
+  // No appointment drops out of the report for want of a date.
+  claim every i, appointment in appointments {
+    if appointment.findings.listed.is_empty() {
+      result.get(row_count(appointments[..i])) is some(entry)
+        and entry.appointment == appointment
+        and entry.date is none
+    }
+  }
+
   var entries = List<Entry>()
   for appointment in appointments {
+    if appointment.findings.listed.is_empty() { entries.push(Entry { appointment, date: none }) }
     for date in appointment.findings.listed { entries.push(Entry { appointment, date }) }
   }
 
@@ -91,37 +102,26 @@ fn entries_of(appointments: [Appointment]) -> List<Entry> {
 }
 
 fn place(entry: Entry) -> Text {
+  number = entry.date?.place else 0
   count = entry.appointment.findings.date_count
   match entry.appointment.kind {
     :single => ""
-    :closed_series => "{entry.date.place} of {count}"
-    :open_series(_) => "{entry.date.place} of {count}+"
+    :closed_series => "{number} of {count}"
+    :open_series(_) => "{number} of {count}+"
   }
 }
 
-fn row(entry: Entry, has_repeats: Bool) -> List<Text> {
-  claim result.size == header(has_repeats).size
-  claim result[0] == entry.appointment.id and result[1] == entry.appointment.zone
-  claim match entry.date.pin {
-    :wall(wall) => result[2] == "wall" and result[3] == wall.text()
-    :instant(instant) => result[2] == "instant" and result[3] == instant_text(instant)
-  }
-
-  claim if has_repeats { result[4] == place(entry) }
-  claim result[4 + Int(has_repeats)] == entry.date.outcome.verdict.label
-  claim result[5 + Int(has_repeats)] == moving_side(entry.date.pin, entry.date.outcome.before)
-  claim result[6 + Int(has_repeats)] == moving_side(entry.date.pin, entry.date.outcome.after)
-
-  pin = entry.date.pin
-  outcome = entry.date.outcome
+fn dated_cells(appointment: Appointment, date: Finding) -> List<Text> {
+  pin = date.pin
+  outcome = date.outcome
   (kind, time) = match pin {
     :wall(wall) => ("wall", wall.text())
     :instant(instant) => ("instant", instant_text(instant))
   }
 
-  var cells: List<Text> = [
-    entry.appointment.id,
-    entry.appointment.zone,
+  [
+    appointment.id,
+    appointment.zone,
     kind,
     time,
     outcome.verdict.label,
@@ -129,6 +129,45 @@ fn row(entry: Entry, has_repeats: Bool) -> List<Text> {
     moving_side(pin, outcome.after),
     note(pin, outcome),
   ]
+}
+
+fn dateless_cells(appointment: Appointment) -> List<Text> {
+  kind = if appointment.pin is :wall(_) { "wall" } else { "instant" }
+  reason = "every date checked is cancelled"
+  [appointment.id, appointment.zone, kind, "", Verdict.unchanged.label, "", "", reason]
+}
+
+fn row(entry: Entry, has_repeats: Bool) -> List<Text> {
+  spec verdict_at = 4 + Int(has_repeats)
+  claim result.size == header(has_repeats).size
+  claim result[0] == entry.appointment.id and result[1] == entry.appointment.zone
+  claim if has_repeats { result[4] == place(entry) }
+  claim if entry.date is some(date) {
+    match date.pin {
+      :wall(wall) => result[2] == "wall" and result[3] == wall.text()
+      :instant(instant) => result[2] == "instant" and result[3] == instant_text(instant)
+    }
+  }
+
+  claim if entry.date is some(date) {
+    result[verdict_at] == date.outcome.verdict.label
+      and result[verdict_at + 1] == moving_side(date.pin, date.outcome.before)
+      and result[verdict_at + 2] == moving_side(date.pin, date.outcome.after)
+  }
+
+  // A row with no date names no time, and doesn't say that anything moves.
+  claim if entry.date is none {
+    result[3] == ""
+      and result[verdict_at] == "unchanged"
+      and result[verdict_at + 1] == ""
+      and result[verdict_at + 2] == ""
+  }
+
+  var cells = match entry.date {
+    some(date) => dated_cells(entry.appointment, date)
+    none => dateless_cells(entry.appointment)
+  }
+
   if has_repeats { cells.insert(series_column, place(entry)) }
   cells
 }

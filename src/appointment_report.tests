@@ -6,6 +6,7 @@ fn single(pin: Pin, outcome: Outcome) -> Appointment {
   Appointment {
     id: "a",
     zone: "A",
+    pin,
     kind: :single,
     findings: Findings { listed, date_count: 1, last_year: 1970 },
   }
@@ -63,4 +64,18 @@ test "the summary counts each verdict under its own name" {
 
   expect summary(appointments)
     == "10 appointments: 4 unchanged, 3 shifted, 2 newly ambiguous, 1 now impossible"
+}
+
+test "a series with no date to list keeps its place in the report, and counts as unchanged" {
+  moved = single(:instant(0), Outcome { verdict: :shifted, before: [], after: [] })
+  (kind, place_cell) = each(
+    (appointments.Kind.closed_series, "0 of 3"),
+    (appointments.Kind.open_series(1970), "0 of 3+"),
+  )
+  nothing = Findings { listed: [], date_count: 3, last_year: none }
+  emptied = Appointment { ..moved, id: "b", kind, findings: nothing }
+  bookings = Bookings { appointments: [moved, emptied, moved], has_repeats: true }
+  expect as_csv(bookings).lines() is [_, _, line, _]
+    and line == "b,A,instant,,{place_cell},unchanged,,,every date checked is cancelled"
+  expect summary(bookings.appointments).starts_with("3 appointments: 1 unchanged, 2 shifted,")
 }

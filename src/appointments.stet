@@ -13,7 +13,8 @@ import ./verdicts { Pin }
 // An open series was checked only through the horizon.
 pub type Kind = single | closed_series | open_series(horizon: Year)
 
-pub data Appointment { id: Text, zone: Text, kind: Kind, findings: Findings }
+// A series' `pin` is its first date, even if that's cancelled.
+pub data Appointment { id: Text, zone: Text, pin: Pin, kind: Kind, findings: Findings }
 
 // `has_repeats` is true if the file has a `repeat` column, even one that's all blank.
 pub data Bookings { appointments: List<Appointment> = [], has_repeats: Bool = false }
@@ -80,13 +81,13 @@ spec fn Appointment.is_from(
 ) -> Bool {
   @id == row.id
     and @zone == row.zone.trim()
-    and stated_pin(row) is some(pin)
+    and stated_pin(row) == @pin
     and old_edition.zones.get(@zone) is some(old_zone)
     and new_edition.zones.get(@zone) is some(new_zone)
     and if row.repeat.is_blank() {
-      @kind is :single and @findings == findings.judge([pin], old_zone.timeline, new_zone.timeline)
+      @kind is :single and @findings == findings.judge([@pin], old_zone.timeline, new_zone.timeline)
     } else {
-      stated_series(row, pin) is some(stated)
+      stated_series(row, @pin) is some(stated)
         and stated.dates(old_zone.timeline, new_zone.timeline, horizon) returns dates
         and @findings == findings.judge(dates, old_zone.timeline, new_zone.timeline)
         and if stated.has_no_real_end() {
@@ -191,7 +192,7 @@ fn assess_row(row: Row, old_edition: Edition, new_edition: Edition, horizon: Yea
   check_start(row, pin, new_zone, "new")
   if row.repeat.is_blank() {
     found = findings.judge([pin], old_zone.timeline, new_zone.timeline)
-    return Appointment { id, zone, kind: :single, findings: found }
+    return Appointment { id, zone, pin, kind: :single, findings: found }
   }
 
   stated = read_series(row, pin) catch bad { fail problem_at(row, bad.message) }
@@ -202,6 +203,7 @@ fn assess_row(row: Row, old_edition: Edition, new_edition: Edition, horizon: Yea
   Appointment {
     id,
     zone,
+    pin,
     kind: if stated.is_open() and horizon is some(year) {
       :open_series(year)
     } else {
