@@ -85,11 +85,12 @@ spec fn Appointment.is_from(
     and old_edition.zones.get(@zone) is some(old_zone)
     and new_edition.zones.get(@zone) is some(new_zone)
     and if row.repeat.is_blank() {
-      @kind is :single and @findings == findings.judge([@pin], old_zone.timeline, new_zone.timeline)
+      @kind is :single
+        and @findings == findings.judge([@pin], Set(), old_zone.timeline, new_zone.timeline)
     } else {
       stated_series(row, @pin) is some(stated)
         and stated.dates(old_zone.timeline, new_zone.timeline, horizon) returns dates
-        and @findings == findings.judge(dates, old_zone.timeline, new_zone.timeline)
+        and @findings == findings.judge(dates, Set(), old_zone.timeline, new_zone.timeline)
         and if stated.has_no_real_end() {
           @kind is :open_series(year) and horizon == year
         } else {
@@ -191,7 +192,7 @@ fn assess_row(row: Row, old_edition: Edition, new_edition: Edition, horizon: Yea
   check_start(row, pin, old_zone, "old")
   check_start(row, pin, new_zone, "new")
   if row.repeat.is_blank() {
-    found = findings.judge([pin], old_zone.timeline, new_zone.timeline)
+    found = findings.judge([pin], Set(), old_zone.timeline, new_zone.timeline)
     return Appointment { id, zone, pin, kind: :single, findings: found }
   }
 
@@ -209,7 +210,7 @@ fn assess_row(row: Row, old_edition: Edition, new_edition: Edition, horizon: Yea
     } else {
       :closed_series
     },
-    findings: findings.judge(dates, old_zone.timeline, new_zone.timeline),
+    findings: findings.judge(dates, Set(), old_zone.timeline, new_zone.timeline),
   }
 }
 

@@ -9,7 +9,8 @@ const placeholder_year = 9999
 // A date that gets a row. Places are counted from 1.
 pub data Finding { place: Int, pin: Pin, outcome: Outcome }
 
-// `last_year` is the latest year before 9999 that any date is in, listed or not.
+// `last_year` is the latest year before 9999 that any date is in, listed or not. A cancelled date
+// counts only in `date_count`, so nothing is listed if they're all cancelled.
 pub data Findings { listed: List<Finding>, date_count: Size, last_year: Int? }
 
 pub spec fn Findings.has(self, verdict: Verdict) -> Bool {
@@ -36,17 +37,22 @@ pub fn Findings.worst(self) -> Verdict {
   worst
 }
 
-fn last_year_of(dates: [Pin]) -> Int? {
+fn last_year_of(dates: [Pin], cancelled: Set<Pin>) -> Int? {
   claim every date in dates {
-    if date.is_dated_by(9998) { result is some(year) and date.is_dated_by(year) }
+    if not cancelled.has(date) and date.is_dated_by(9998) {
+      result is some(year) and date.is_dated_by(year)
+    }
   }
 
   claim if result is some(year) {
-    year < 9999 and any date in dates { date.is_dated_by(year) and not date.is_dated_by(year - 1) }
+    year < 9999 and any date in dates {
+      not cancelled.has(date) and date.is_dated_by(year) and not date.is_dated_by(year - 1)
+    }
   }
 
   var last: Int? = none
   for date in dates {
+    if cancelled.has(date) { continue }
     year = date.year()
     if year < placeholder_year { last = max(last else year, year) }
   }
@@ -54,14 +60,20 @@ fn last_year_of(dates: [Pin]) -> Int? {
   last
 }
 
-pub fn judge(dates: [Pin], old_zone: Timeline, new_zone: Timeline) -> Findings {
-  require not dates.is_empty()
-  claim result.date_count == dates.size and result.last_year == last_year_of(dates)
+// `cancelled` may hold times that aren't among the dates.
+pub fn judge(
+  dates: [Pin],
+  cancelled: Set<Pin>,
+  old_zone: Timeline,
+  new_zone: Timeline,
+) -> Findings {
+  claim result.date_count == dates.size and result.last_year == last_year_of(dates, cancelled)
 
   // Each row is one of the dates, with the outcome that it would have alone, and none comes twice.
   claim every one in result.listed {
     1 <= one.place <= dates.size
       and one.pin == dates[one.place - 1]
+      and not cancelled.has(one.pin)
       and one.outcome == verdicts.assess(one.pin, old_zone, new_zone)
   }
 
@@ -71,30 +83,34 @@ pub fn judge(dates: [Pin], old_zone: Timeline, new_zone: Timeline) -> Findings {
 
   // No date that moves is left out, or hidden in an appointment that's called unchanged.
   claim every i, date in dates {
-    if verdicts.assess(date, old_zone, new_zone).verdict is not :unchanged {
+    if not cancelled.has(date)
+        and verdicts.assess(date, old_zone, new_zone).verdict is not :unchanged {
       result.worst() is not :unchanged and any one in result.listed { one.place == i + 1 }
     }
   }
 
-  // There's always a row. An unchanged date has one only if it's the first, and stands alone.
-  claim result.listed.size > 0
+  // An unchanged date has a row only if it's the first that's left, and stands alone.
+  claim result.listed.is_empty() == every date in dates { cancelled.has(date) }
   claim every one in result.listed {
-    if one.outcome.verdict is :unchanged { one.place == 1 and result.listed.size == 1 }
+    if one.outcome.verdict is :unchanged {
+      result.listed.size == 1 and every i in 0..one.place - 1 { cancelled.has(dates[i]) }
+    }
   }
 
   var listed = List<Finding>()
   for index, pin in dates {
+    if cancelled.has(pin) { continue }
     outcome = verdicts.assess(pin, old_zone, new_zone)
-    if index > 0 and outcome.verdict is :unchanged { continue }
+    if not listed.is_empty() and outcome.verdict is :unchanged { continue }
     finding = Finding { place: index + 1, pin, outcome }
 
-    // The first date stands for the rest until one of them turns out to be affected.
-    if index == 0 or listed[0].outcome.verdict is :unchanged {
+    // The first date that's left stands for the rest until one of them turns out to be affected.
+    if listed.is_empty() or listed[0].outcome.verdict is :unchanged {
       listed = [finding]
     } else {
       listed.push(finding)
     }
   }
 
-  Findings { listed, date_count: dates.size, last_year: last_year_of(dates) }
+  Findings { listed, date_count: dates.size, last_year: last_year_of(dates, cancelled) }
 }
