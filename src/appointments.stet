@@ -1,6 +1,7 @@
 // Reads the appointments from CSV, and assesses each under both editions.
 import time { Year }
 import ./calendar
+import ./cancellations
 import ./compiler { CompiledZone }
 import ./editions { Edition }
 import ./findings { Findings }
@@ -60,9 +61,12 @@ spec fn is_good(row: Row, old_edition: Edition, new_edition: Edition, horizon: Y
     and new_edition.zones.get(row.zone.trim()) is some(new_zone)
     and starts_in_time(old_zone, pin)
     and starts_in_time(new_zone, pin)
-    and if not row.repeat.is_blank() {
+    and if row.repeat.is_blank() {
+      row.except.is_blank()
+    } else {
       stated_series(row, pin) is some(stated)
         and stated.is_sound(old_zone.timeline, new_zone.timeline, horizon)
+        and cancellations.is_sound(row.except)
     }
 }
 
@@ -90,7 +94,9 @@ spec fn Appointment.is_from(
     } else {
       stated_series(row, @pin) is some(stated)
         and stated.dates(old_zone.timeline, new_zone.timeline, horizon) returns dates
-        and @findings == findings.judge(dates, Set(), old_zone.timeline, new_zone.timeline)
+        and cancellations.read(row.except) returns days
+        and @findings
+          == findings.judge(dates, stated.dates_on(days), old_zone.timeline, new_zone.timeline)
         and if stated.has_no_real_end() {
           @kind is :open_series(year) and horizon == year
         } else {
@@ -179,6 +185,15 @@ fn assess_row(row: Row, old_edition: Edition, new_edition: Edition, horizon: Yea
     }
   }
 
+  // Nobody is told about a date on a day that the row cancels.
+  claim if succeeds and stated_series(row, result.pin) is some(stated) {
+    every one in result.findings.listed {
+      every day: Int {
+        if stated.is_on(one.pin, day) { not cancellations.lists(row.except, day) }
+      }
+    }
+  }
+
   id = row.id
   if id.is_blank() { fail problem_at(row, "the id is blank") }
   pin = read_pin(row)
@@ -192,6 +207,10 @@ fn assess_row(row: Row, old_edition: Edition, new_edition: Edition, horizon: Yea
   check_start(row, pin, old_zone, "old")
   check_start(row, pin, new_zone, "new")
   if row.repeat.is_blank() {
+    if not row.except.is_blank() {
+      fail problem_at(row, "\"except\" has to be blank for a single appointment")
+    }
+
     found = findings.judge([pin], Set(), old_zone.timeline, new_zone.timeline)
     return Appointment { id, zone, pin, kind: :single, findings: found }
   }
@@ -201,6 +220,8 @@ fn assess_row(row: Row, old_edition: Edition, new_edition: Edition, horizon: Yea
     fail problem_at(row, bad.message)
   }
 
+  cancelled_days = cancellations.read(row.except) catch bad { fail problem_at(row, bad.message) }
+  cancelled = stated.dates_on(cancelled_days)
   Appointment {
     id,
     zone,
@@ -210,7 +231,7 @@ fn assess_row(row: Row, old_edition: Edition, new_edition: Edition, horizon: Yea
     } else {
       :closed_series
     },
-    findings: findings.judge(dates, Set(), old_zone.timeline, new_zone.timeline),
+    findings: findings.judge(dates, cancelled, old_zone.timeline, new_zone.timeline),
   }
 }
 

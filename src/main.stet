@@ -17,7 +17,7 @@ import ./zone_report
 data Options {
   old_rules: cli.File,        // the old edition of the rules
   new_rules: cli.File,        // the new edition
-  appointments: cli.File?,    // a CSV file with the columns id, zone, pin, time and maybe repeat
+  appointments: cli.File?,    // a CSV file of id, zone, pin, time and maybe repeat and except
   first_year: time.Year = 0,  // the first year to list
   last_year: time.Year?,      // the last year to list, by default the one after those in the files
   horizon: time.Year?,        // the last year to check of a series that has no end

@@ -52,7 +52,7 @@ spec fn Series.days(self, old_zone: Timeline, new_zone: Timeline, horizon: time.
 }
 
 // True if `pin` has the first date's kind and time of day, on this day of the series' clock.
-spec fn Series.is_on(self, pin: Pin, day: Int) -> Bool {
+pub spec fn Series.is_on(self, pin: Pin, day: Int) -> Bool {
   shown = day * 86_400 + @first.seconds.floor_mod(86_400)
   match pin {
     :wall(wall) => @fixed_offset is none and wall.seconds == shown
@@ -132,6 +132,15 @@ fn Series.date_on(self, day: Int) -> Pin {
   } else {
     :wall(WallTime { seconds })
   }
+}
+
+// Returns the date that the series would have on each of these days, whether or not it has one.
+pub fn Series.dates_on(self, days: [Int]) -> Set<Pin> {
+  claim every pin: Pin {
+    result.has(pin) == any day in days { @is_on(pin, day) }
+  }
+
+  Set.of(days.map(day => @date_on(day)))
 }
 
 // Returns every date, earliest first.

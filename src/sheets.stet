@@ -4,8 +4,8 @@ import system
 import ./problems { Problem }
 
 // The cells that an appointment needs, as they were written, and the line on which they start.
-// `repeat` is empty if the file has no such column.
-pub data Row { line: Int, id: Text, zone: Text, pin: Text, time: Text, repeat: Text }
+// `repeat` and `except` are empty if the file has no such column.
+pub data Row { line: Int, id: Text, zone: Text, pin: Text, time: Text, repeat: Text, except: Text }
 
 // Nothing is read past a mistake in the header or in the CSV itself, such as a stray quote.
 pub data Sheet { rows: List<Row>, has_repeats: Bool, mistake: Problem? }
@@ -52,6 +52,7 @@ spec fn is_sound(text: [u8]) -> Bool {
     and has_once(records[0], "pin")
     and has_once(records[0], "time")
     and (has_once(records[0], "repeat") or lacks(records[0], "repeat"))
+    and (has_once(records[0], "except") or lacks(records[0], "except"))
     and every record in records { record.size == records[0].size }
 }
 
@@ -62,16 +63,22 @@ spec fn is_under(value: [u8], column: [u8], header: [List<u8>], record: [List<u8
   }
 }
 
+spec fn is_under_optional(
+  value: [u8],
+  column: [u8],
+  header: [List<u8>],
+  record: [List<u8>],
+) -> Bool {
+  if lacks(header, column) { value == "" } else { is_under(value, column, header, record) }
+}
+
 spec fn is_copy(row: Row, header: [List<u8>], record: [List<u8>]) -> Bool {
   is_under(row.id, "id", header, record)
     and is_under(row.zone, "zone", header, record)
     and is_under(row.pin, "pin", header, record)
     and is_under(row.time, "time", header, record)
-    and if lacks(header, "repeat") {
-      row.repeat == ""
-    } else {
-      is_under(row.repeat, "repeat", header, record)
-    }
+    and is_under_optional(row.repeat, "repeat", header, record)
+    and is_under_optional(row.except, "except", header, record)
 }
 
 // True if `rows` leaves out nothing that's under the header of `text`, and keeps its order.
@@ -154,6 +161,7 @@ pub fn read(text: Str) -> Sheet {
     pin = find_column(header, "pin", reader.line)
     time = find_column(header, "time", reader.line)
     repeat = find_optional_column(header, "repeat", reader.line)
+    except = find_optional_column(header, "except", reader.line)
     has_repeats = repeat is not none
 
     spec records = filled_records(csv.without_bom(text, true))
@@ -175,6 +183,7 @@ pub fn read(text: Str) -> Sheet {
         pin: cells[pin],
         time: cells[time],
         repeat: if repeat is some(index) { cells[index] } else { "" },
+        except: if except is some(index) { cells[index] } else { "" },
       })
     }
   } catch mistake {
