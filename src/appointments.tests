@@ -144,6 +144,39 @@ test "every bad series is named, with one message" {
   ]
 }
 
+test "a file may have one except column, even with no repeat column, and no more" {
+  header = "id,zone,pin,time, EXCEPT "
+  expect read("{header}\na,A,wall,2028-01-01 10:00, \n").size == 1
+  expect refusals("{header}\na,A,wall,2028-01-01 10:00,2028-01-01\n")
+    == [`2: "except" has to be blank for a single appointment`]
+  expect refusals("{header},except\n") == [`1: the header has more than one column "except"`]
+}
+
+test "a bad except cell gets one message, and cancelling a date mends no bad series" {
+  late = "\nzone Late\nbase +00:00\nsave +00:00 on May 1 at 00:00 in 2028"
+  text = """
+    id,zone,pin,time,repeat,except
+    a,A,wall,2028-01-01 10:00,FREQ=DAILY;COUNT=2,"2028-01-01,,x"
+    b,A,wall,2028-01-01 10:00, ,","
+    c,A,wall,2028-01-01 10:00,FREQ=DAILY;UNTIL=20271231,x
+    d,A,wall,2028-01-04 10:00,FREQ=MONTHLY;BYDAY=2TU;COUNT=2,2028-01-04
+    good,A,wall,2028-01-01 10:00,FREQ=DAILY;UNTIL=20550518,2028-01-02
+    e,A,wall,2028-01-01 10:00,FREQ=DAILY;UNTIL=20550519,2028-01-02
+    f,Late,wall,2028-12-31 10:00,FREQ=DAILY;COUNT=2,2028-12-31
+    ,,,,,2028-01-01
+    """
+  expect refusals(text, plain_old + late, plain_new + late) == [
+    `2: expected a day such as 2028-03-14 in "except", but found ""`,
+    `3: "except" has to be blank for a single appointment`,
+    "4: the first date is after UNTIL",
+    "5: the first date doesn't fit BYDAY",
+    "7: the series has more than 10,000 dates",
+    `8: the old edition starts "Late" too late: in 2028, a line ends a saving that no line began, `
+      + "so start the rules earlier or, if there really was no saving to end, start that line later",
+    "9: the id is blank",
+  ]
+}
+
 // A zone's story is drawn in the order of time, and its rules are written from that. So the test
 // knows which change is the earliest, and its year, without reading any rule.
 const hour = 3600

@@ -872,3 +872,86 @@ test "a single appointment can't have a cancelled day" with scenarios {
       == refused(`booked:2: "except" has to be blank for a single appointment`)
   })
 }
+
+test "if the first date is cancelled, the first that's left stands for an unchanged series"
+    with scenarios {
+  booked = """
+    id,zone,pin,time,repeat,except
+    physio,America/New_York,wall,2028-03-28 09:00,FREQ=WEEKLY;COUNT=3,2028-03-28
+
+    """
+  expected = """
+    id,zone,pin,time,series,verdict,old,new,note
+    physio,America/New_York,wall,2028-04-04T09:00:00,2 of 3,unchanged,2028-04-04T13:00:00Z,2028-04-04T13:00:00Z,
+
+    """
+  with_examples(() => {
+    write_file("booked", booked)
+    expect run_command("old new booked --csv") == CommandResult { stdout: expected }
+  })
+}
+
+test "a series whose dates are all cancelled is still reported, with no date" with scenarios {
+  booked = """
+    id,zone,pin,time,repeat,except
+    physio,America/New_York,wall,2028-03-14 09:00,FREQ=WEEKLY;COUNT=2,"2028-03-14,2028-03-21"
+    later,America/New_York,instant,2040-03-20T09:00Z,FREQ=YEARLY,2040-03-20
+
+    """
+  expected = """
+    Appointments
+    id      zone              pin      time  series   verdict    old  new  note
+    physio  America/New_York  wall           0 of 2   unchanged            every date checked is cancelled
+    later   America/New_York  instant        0 of 1+  unchanged            every date checked is cancelled
+    2 appointments: 2 unchanged, 0 shifted, 0 newly ambiguous, 0 now impossible
+    Open series were checked only through 2028.
+
+    """
+  with_examples(() => {
+    write_file("booked", booked)
+    expect run_command("old new booked --horizon 2028")
+      == CommandResult { stdout: "{example_stretches}\n{expected}" }
+  })
+}
+
+type Hour = Int where 0 <= it < 24
+type Choices = List<Bool> where 1 <= it.size <= 12
+
+test "cancelling dates takes out their rows, and changes no other date that moves" (
+  hour: Hour,
+  interval: Few,
+  is_cancelled: Choices,
+) with scenarios {
+  // The second start is before 1970, where days are counted below zero.
+  start = calendar.start_of_year(each(2028, 1969)) + (70 * 24 + hour) * 3600
+  times = List.filled_by(is_cancelled.size, index => {
+    calendar.WallTime { seconds: start + index * interval * 86_400 }.text()
+  })
+
+  var days = List<Text>(), places = List<Text>()
+  for index, shown in times {
+    if not is_cancelled[index] { continue }
+    days.push(shown[..10])
+    places.push(",{index + 1} of {times.size},")
+  }
+
+  header = "id,zone,pin,time,repeat,except\n"
+  rows = ["wall,{times[0]}", "instant,{times[0]}-11:00", "instant,{times[0]}+13:45"].map(
+    pinned => "a,America/New_York,{pinned},FREQ=DAILY;INTERVAL={interval};COUNT={times.size},"
+  )
+  with_examples(() => {
+    write_file("old", old_rules.replace("2020", "1960"))
+    write_file("new", new_rules.replace("2020 through", "1970 through"))
+    write_file("whole", header + rows.join("\n"))
+    write_file("thinned", header + rows.map(row => "{row}\"{days.join(",")}\"").join("\n"))
+    expected = affected_lines(run_command("old new whole --csv").stdout)
+      .filter(line => not places.any(place => line.contains(place)))
+    thinned = run_command("old new thinned --csv")
+    expect affected_lines(thinned.stdout) == expected
+    expect thinned.exit_code == if expected.is_empty() { 0 } else { 1 }
+  })
+}
+
+fn affected_lines(csv_report: Str) -> List<Text> {
+  csv_report.lines()[1..].filter(line => not line.contains(",unchanged,")).map(line => "{line}")
+}

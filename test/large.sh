@@ -57,3 +57,30 @@ test "$(tail -n 1 out)" = \
   "600 appointments: 0 unchanged, 0 shifted, 0 newly ambiguous, 600 now impossible"
 test "$(grep -c 'of 10000  *now impossible' out)" = $((600 * 28))
 test "$(grep -c 'more stretches after 2056' out)" = 600
+
+# The same series with every day cancelled but March 12, 2028, and then with that one too.
+write_cancelled() {
+  awk -v kept="$1" 'BEGIN {
+    split("31 28 31 30 31 30 31 31 30 31 30 31", lengths, " ")
+    for (year = 2028; year <= 2055; year++)
+      for (month = 1; month <= 12; month++)
+        for (day = 1; day <= lengths[month] + (month == 2 && year % 4 == 0); day++) {
+          date = sprintf("%d-%02d-%02d", year, month, day)
+          if (date != kept) days = days "," date
+        }
+    cell = "\"" substr(days, 2) "\""
+  }
+  { print $0 "," (NR == 1 ? "except" : cell) }' series
+}
+
+write_cancelled 2028-03-12 > cancelled
+code=0
+"$PROGRAM" old new cancelled > out || code=$?
+test "$code" = 1
+test "$(grep -c ' of 10000 ' out)" = 600
+test "$(grep -c ' 72 of 10000  now impossible' out)" = 600
+test "$(grep -c 'more stretches after 2029' out)" = 600
+
+write_cancelled none > cancelled
+"$PROGRAM" old new cancelled > out
+test "$(grep -c ' 0 of 10000  unchanged' out)" = 600
