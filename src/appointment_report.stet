@@ -157,7 +157,8 @@ fn row(entry: Entry, has_repeats: Bool) -> List<Text> {
 
   // A row with no date names no time, and doesn't say that anything moves.
   claim if entry.date is none {
-    result[3] == ""
+    result[2] == (if entry.appointment.pin is :wall(_) { "wall" } else { "instant" })
+      and result[3] == ""
       and result[verdict_at] == "unchanged"
       and result[verdict_at + 1] == ""
       and result[verdict_at + 2] == ""

@@ -220,6 +220,10 @@ fn assess_row(row: Row, old_edition: Edition, new_edition: Edition, horizon: Yea
     fail problem_at(row, bad.message)
   }
 
+  prove every date in dates {
+    starts_in_time(old_zone, date) and starts_in_time(new_zone, date)
+  }
+
   cancelled_days = cancellations.read(row.except) catch bad { fail problem_at(row, bad.message) }
   cancelled = stated.dates_on(cancelled_days)
   Appointment {

@@ -3,18 +3,23 @@ import time
 
 pub data BadDay { message: Text }
 
-spec fn items(cell: Str) -> List<Str> {
-  if cell.is_blank() { [] } else { cell.split(',').list() }
+spec fn items(cell: [u8]) -> List<List<u8>> {
+  is_blank = every char in utf8_chars(cell) { is_blank_char(char) }
+  if is_blank { [] } else { cell.parts(',') }
 }
 
-pub spec fn is_sound(cell: Str) -> Bool {
-  every item in items(cell) { time.Date.parse(item.trim()) is not none }
+// The day that an item names, if it's a real one that's written as YYYY-MM-DD.
+spec fn stated_day(item: [u8]) -> Int? {
+  if item.trim().size != 10 { return none }
+  time.epoch_day(try time.Date.parse(item.trim()))
 }
 
-pub spec fn lists(cell: Str, day: Int) -> Bool {
-  any item in items(cell) {
-    time.Date.parse(item.trim()) is some(date) and time.epoch_day(date) == day
-  }
+pub spec fn is_sound(cell: [u8]) -> Bool {
+  every item in items(cell) { stated_day(item) is not none }
+}
+
+pub spec fn lists(cell: [u8], day: Int) -> Bool {
+  any item in items(cell) { stated_day(item) == day }
 }
 
 // Returns each day as the number of days since 1970-01-01.

@@ -114,3 +114,24 @@ pub fn judge(
 
   Findings { listed, date_count: dates.size, last_year: last_year_of(dates, cancelled) }
 }
+
+// Whatever else is cancelled, a date that's affected keeps its row: its time, place and verdict.
+pub proof fn cancelling_changes_no_other_date(
+  dates: [Pin],
+  cancelled: Set<Pin>,
+  old_zone: Timeline,
+  new_zone: Timeline,
+) {
+  spec whole = judge(dates, Set(), old_zone, new_zone)
+  spec thinned = judge(dates, cancelled, old_zone, new_zone)
+  claim thinned.date_count == whole.date_count
+  claim every one in whole.listed {
+    if one.outcome.verdict is not :unchanged {
+      thinned.listed.has(one) == not cancelled.has(one.pin)
+    }
+  }
+
+  claim every one in thinned.listed {
+    if one.outcome.verdict is not :unchanged { whole.listed.has(one) }
+  }
+}
