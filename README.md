@@ -77,8 +77,8 @@ starts late.
 
 ## Appointments
 
-A CSV file with the columns `id`, `zone`, `pin` and `time`, and perhaps `repeat`. Other columns are
-ignored.
+A CSV file with the columns `id`, `zone`, `pin` and `time`, and perhaps `repeat` and `except`. Other
+columns are ignored.
 
 | `pin` | `time` | It keeps | `old` and `new` show |
 |-|-|-|-|
@@ -133,6 +133,22 @@ after `time`, with the date's place: `11 of 52`, or `11 of 52+` if the series is
 The summary counts a series once, under its worst verdict: now impossible, then newly ambiguous, then
 shifted. If any series is open, a last line says `Open series were checked only through 2030.`
 
+## Cancelled dates
+
+A series' `except` cell lists days on its own clock, in any order, as in `"2028-03-14, 2028-03-21"`. A
+date that falls on one of them is *cancelled*. A blank cell cancels nothing, and nor does a day on
+which the series has no date. A day may be listed twice.
+
+A cancelled date gets no row, and doesn't count toward its series' verdict, the exit code or the years
+to list. It still uses up one of `COUNT` and of the 10,000, and keeps its place: with `11 of 52`
+cancelled, the next is still `12 of 52`. An unchanged series gets the row of its first date that's left.
+
+If no date is left, the series gets one row with no `time`, `old` or `new`, the place `0 of 52` and
+the note "every date checked is cancelled". It counts as unchanged.
+
+A row is bad if an item is empty or isn't a real day written as above, or if it's a single appointment
+and its `except` cell isn't blank.
+
 ## What's proved, and what's tested
 
 The proofs are about runs that finish. They rely on what Stet's own libraries claim, as for CSV.
@@ -156,7 +172,7 @@ and at the right second. `src/rule_meaning.stet` spells that out.
 - The report says that the editions agree exactly if they have the same zones, with the same offsets
   at every second from 0000 through 9999.
 - By default, the list ends one year after the last that either edition or any appointment's
-  date before 9999 names, but not before `--from` or after 9999.
+  date before 9999 names, leaving out cancelled dates, but not before `--from` or after 9999.
 
 That a stretch isn't split for no reason is only tested, and so is the wording of a remark, with the
 count in it.
@@ -166,18 +182,18 @@ count in it.
   tables, or the run is refused. Of the rows that were read, a refusal names each bad one and no
   good one.
 - A single appointment with an id, a pin and its time, and a zone that both editions have is bad
-  exactly if either edition of that zone starts late in its year or after. So no instant at or before
-  a late start gets a row, alone or in a series.
+  exactly if its `except` cell isn't blank, or either edition of that zone starts late in its year or
+  after. So no instant at or before a late start gets a row, alone or in a series.
 - A text with no bad row is refused only if it isn't CSV, if its header doesn't have each of the
-  four columns once or has `repeat` more than once, or if a row that isn't all blank has more or
-  fewer cells than the header.
+  four columns once or has `repeat` or `except` more than once, or if a row that isn't all blank has
+  more or fewer cells than the header.
 - A wall appointment gets every instant at which the clock shows its time, and no other. It's called
   impossible exactly if the new edition has none, and newly ambiguous as defined above.
 - An instant appointment keeps its instant, and is shifted exactly if the offsets differ there.
 - An appointment that's called unchanged has the same instants and local times in both editions.
-- A single appointment gets one row. A row has its id, zone, pin, time and verdict. `old` and `new`
-  have every reading, however many, or else `none`. The output of `--csv` reads back as just the rows
-  and the header.
+- A single appointment gets one row. A date's row has its id, zone, pin, time and verdict. `old` and
+  `new` have every reading, however many, or else `none`. The output of `--csv` reads back as just the
+  rows and the header.
 
 Only tested are reading a time from its cell, counting the file's lines, the zone, year and edition
 in a late start's message, and that the rows before a mistake in the CSV are all read.
@@ -187,11 +203,14 @@ in a late start's message, and that the rows before a mistake in the CSV are all
 - A series has exactly the dates that its rule gives, on its own clock and up to its end or the
   horizon. They begin with its first date, and are in order, with none twice.
 - A series whose rule is read, and whose first date would be good alone, is refused exactly if that
-  date doesn't fit `BYDAY` or is after `UNTIL`, if it has more than 10,000 dates, or if it's open with
-  no horizon.
-- Each date gets the verdict that it would get alone. Each that isn't unchanged gets one row, and if
-  there's none, the first date does.
-- A series' verdict is the worst of its dates', so it's unchanged only if they all are.
+  date doesn't fit `BYDAY` or is after `UNTIL`, if it has more than 10,000 dates, if it's open with
+  no horizon, or if an item in `except` isn't a day.
+- A date is cancelled exactly if `except` lists its day on the series' clock. It then gets no row, and
+  changes no other date's time, place or verdict.
+- Each date that's left gets the verdict that it would get alone. Each of those that isn't unchanged
+  gets one row, and if there's none, the first does. If no date is left, the series gets one row, which
+  names no time and says unchanged.
+- A series' verdict is the worst of the dates that are left, so it's unchanged only if they all are.
 
 Only tested are reading a rule from its cell, the words of a refusal and of the `series` cell, and the
 line about open series. The days are also tested against a model that turns the calendar a day at a
