@@ -267,9 +267,5 @@ pub fn compile(zone: ZoneRules) -> CompiledZone {
     previous = step
   }
 
-  prove every instant: Instant {
-    if history.sets_save(zone.rules, instant) { first_save is some(first) and first <= instant }
-  }
-
   CompiledZone { timeline, late_start }
 }
