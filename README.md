@@ -153,53 +153,56 @@ and its `except` cell isn't blank.
 
 The proofs are about runs that finish. They rely on what Stet's own libraries claim, as for CSV.
 
-**The clocks.** It's proved that a zone which is accepted gets a table that follows its own rules
-through 9999. Each change is made on the day that its rule names, when its clock first ticks to its
-time, and the offset changes at no other second. The zone is found to start late exactly if it does,
-and at the right second. `src/rule_meaning.stet` spells that out.
-- The proof starts from the rules as they were read. Reading their lines, comments and words is only
-  tested, by writing out generated rules and reading them back.
-- An edition is proved to be accepted if its lines are read, it has zones, and each has a name of its
-  own, a base and rules that compile. That sound lines are read is only tested, in short and long
-  spellings and at the ends of each range. So is that sound rules compile, against a model whose
-  clocks tick.
+Three jobs are only tested, and the rules below depend on them:
+- **Reading what you wrote:** the options, the lines of the rules (that "the second Sunday" means the
+  one on or after the 8th, say), and the `time` and `repeat` cells. The proofs start from what was read.
+- **Opening the files.** A file that can't be read or isn't UTF-8 is refused. It's only tested that every
+  other file gets as far as the checks below.
+- **Putting the answers into words:** the column headings, the name of each verdict, how a time or an
+  offset is written, the numbers and `+` in the `series` cell, the notes, the lines under each table
+  with their counts, and the error messages with their line numbers.
+
+**The clocks.** `src/rule_meaning.stet` spells out what the rules mean. It's proved that:
+- A zone that's accepted follows its own rules through 9999. Each change is made on the day that its
+  rule names, when its clock first ticks to its time, and the offset changes at no other second.
+- A zone is found to start late exactly if it does, and at the right second.
+- An edition is accepted if it has zones, and each has a name of its own, a base and rules that
+  compile. That valid rules do compile is only tested, against a model whose clocks tick.
 
 **The stretches.** It's proved that:
 - They cover exactly the seconds where the offsets differ. They're in order, don't overlap, and have
   the right offsets throughout.
-- Every zone that both editions have is compared, and every other gets a remark. Each stretch that
-  reaches into the listed years gets one row, and each other is counted as earlier or later.
+- Every zone that both editions have is compared. A zone that only one has gets a line of its own.
+- Each stretch that reaches into the listed years gets one row. The rest are counted as earlier or later.
 - The report says that the editions agree exactly if they have the same zones, with the same offsets
   at every second from 0000 through 9999.
-- By default, the list ends one year after the last that either edition or any appointment's
-  date before 9999 names, leaving out cancelled dates, but not before `--from` or after 9999.
+- By default, the list ends one year after the last year in the rules or the appointments, but not
+  before `--from` or after 9999. An appointment's date doesn't count if it's cancelled, or in 9999 or
+  later.
 
-That a stretch isn't split for no reason is only tested, and so is the wording of a remark, with the
-count in it.
+That a stretch isn't split for no reason is only tested.
 
 **The appointments.** It's proved that:
-- Either every row that isn't all blank becomes one appointment, in order and under its own zone's
-  tables, or the run is refused. Of the rows that were read, a refusal names each bad one and no
-  good one.
+- Unless the run is refused, every row that isn't all blank becomes one appointment, in the file's
+  order, and is judged by its own zone's rules.
+- A refusal names each bad row and no good one. If the CSV itself has a mistake, it's only tested that
+  all the rows above the mistake are checked.
 - A single appointment with an id, a pin and its time, and a zone that both editions have is bad
   exactly if its `except` cell isn't blank, or either edition of that zone starts late in its year or
   after. So no instant at or before a late start gets a row, alone or in a series.
-- A text with no bad row is refused only if it isn't CSV, if its header doesn't have each of the
-  four columns once or has `repeat` or `except` more than once, or if a row that isn't all blank has
-  more or fewer cells than the header.
+- A text with no bad row is refused only if it isn't CSV, if its header lacks one of the four columns
+  or repeats one that's used, or if a row that isn't all blank has more or fewer cells than the header.
 - A wall appointment gets every instant at which the clock shows its time, and no other. It's called
   impossible exactly if the new edition has none, and newly ambiguous as defined above.
 - An instant appointment keeps its instant, and is shifted exactly if the offsets differ there.
-- An appointment that's called unchanged has the same instants and local times in both editions.
-- A single appointment gets one row. A date's row has its id, zone, pin, time and verdict. `old` and
-  `new` have every reading, however many, or else `none`. The output of `--csv` reads back as just the
-  rows and the header.
+- A single appointment, or a date of a series, that's called unchanged has the same instants and local
+  times in both editions.
+- A single appointment gets one row. That row, like that of a series' date, has its id, zone, pin, time
+  and verdict. `old` and `new` show every time at which it happens, or else `none`.
+- The output of `--csv` reads back as just the header and the report's rows.
 
-Only tested are reading a time from its cell, counting the file's lines, the zone, year and edition
-in a late start's message, and that the rows before a mistake in the CSV are all read.
-
-**The series.** The proofs start from the rule as it was read. `gives` in `src/series_days.stet` and
-`Series.days` in `src/series.stet` spell out what a rule means. It's proved that:
+**The series.** `gives` in `src/series_days.stet` and `Series.days` in `src/series.stet` spell out what
+a repeat rule means. It's proved that:
 - A series has exactly the dates that its rule gives, on its own clock and up to its end or the
   horizon. They begin with its first date, and are in order, with none twice.
 - A series whose rule is read, and whose first date would be good alone, is refused exactly if that
@@ -212,21 +215,18 @@ in a late start's message, and that the rows before a mistake in the CSV are all
   names no time and says unchanged.
 - A series' verdict is the worst of the dates that are left, so it's unchanged only if they all are.
 
-Only tested are reading a rule from its cell, the words of a refusal and of the `series` cell, and the
-line about open series. The days are also tested against a model that turns the calendar a day at a
-time.
+A series' dates are also tested against a model that turns the calendar a day at a time.
 
 **The run.** It's proved that the report is made from the files that were named, with old and new
 the right way round, and has the parts above. Once the report is written, the exit code is 0 if
 every appointment is unchanged, and 1 if not. A refused file gives 2 and no report, and a failed
 write gives 3.
 
-**Also only tested:** writing a time or an offset as text, lining up the columns, the notes, the
-summary line, `--tables`, parsing the options and printing the error messages. Ten real zones are
-checked against saved transitions. Where the tz database's source is installed, the whole program is
-also compared with Python's zoneinfo on the world's rules. A run with 600 changed zones and 200,000
-appointments takes about 2 seconds and 500 MB. If each is a series of 52 weeks, it takes about
-5 seconds and 1 GB. Time grows with the dates, and memory with the rows that are reported.
+**Also only tested:** lining up the columns, and `--tables`. Ten real zones are checked against saved
+transitions. Where the tz database's source is installed, the whole program is also compared with
+Python's zoneinfo on the world's rules. A run with 600 changed zones and 200,000 appointments takes
+about 2 seconds and 500 MB. If each is a series of 52 weeks, it takes about 5 seconds and 1 GB. Time
+grows with the dates, and memory with the rows that are reported.
 
 **Checked at run time:** that arithmetic doesn't overflow and indexes are in range, wherever that
 isn't proved.
