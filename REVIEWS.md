@@ -50,3 +50,53 @@ examples/ and New York, unless they say otherwise.
 9. **A wholly cancelled series has an empty `time` in `--csv`.** That's the open question in NOTES.md.
    zonediff itself refuses that row if it's given its own output.
 10. **`--csv` writes the id `=1+1` as it came,** and a spreadsheet would run it. A ticket has accepted that.
+
+## 2027-01-06, at 93b7c63
+**No bug found.** The code is the same as above. This review looked at the rule files, the options,
+`--tables`, the notes and the error messages.
+
+### What was tried
+- `--tables` against zic, the tz database's compiler, on 1,500 drawn pairs of editions with drawn
+  `--from` and `--through`. Their `save` lines had every form of day, time and years, in any order, case
+  and spacing, with comments, CR LF and byte order marks. All 14,250 transitions agreed, and so did the
+  notes of 63,558 appointments at their edges. Changes of `base` were tried only by hand.
+- The same on the whole history of the database's 138 sets of saving rules, each on one base. 137 agreed.
+  Japan's was refused for its 25:00, which README.md doesn't allow.
+- The lines that a refusal names, in 4,000 drawn CSV files with blank rows, cells of several lines, a
+  header inside a cell, rows of the wrong width, and stray or unclosed quotes. All were right.
+- 10,000 damaged rule and appointment files. None gave a panic, a report along with a refusal, or a raw
+  terminal escape.
+- Bad, repeated and clashing options, files in the wrong order, and ids with wide or control characters.
+- 200,000 rows, and as many error messages, into a stalled pipe and a nonblocking one. None was lost.
+- 20,000 rules in one zone, 1,000 that never end, 100,000 zones, 16,000 columns, a million blank rows, and
+  500 series with 9,999 cancelled days each. None took 2 s.
+
+### More gaps for the owner to decide
+As above, each follows README.md or NOTES.md, but could hurt a user.
+
+**These can give exit 0, though a visit is affected:**
+
+11. **An old rule that's left running silences the one that replaces it.** Take `through 2027` out of
+    examples/new.rules, as if the new dates had just been added below the old. October's line then still
+    ends summer time, and November's does nothing. Wall `2028-11-01 09:00` and `2028-11-05 01:30` are
+    unchanged, where the intended rules give shifted and newly ambiguous. The March stretches are right,
+    so the report looks sound. Should a line that never changes the clocks get a warning?
+12. **Two ditto marks in an ignored column swallow a row.** This is valid CSV, with `c` inside `b`'s last
+    cell. So the report has two appointments, both unchanged, and never mentions `c`, which moves. It takes
+    a file that's typed by hand or written without quoting. Should a cell that holds what looks like a
+    whole row get a warning?
+
+        id,zone,pin,time,room
+        a,America/New_York,wall,2028-01-10 09:00,Room 4
+        b,America/New_York,wall,2028-02-10 09:00,"
+        c,America/New_York,wall,2028-03-20 09:00,"
+
+**The rest:**
+
+13. **An instant's written offset is never compared with its zone's.** `2028-03-20T09:00-04:00` was booked
+    for 09:00 under the new rules, but is said to move from 08:00 to 09:00, so that customer would be
+    written to for nothing. `2028-07-04T09:00-05:00` is unchanged with no note, though both editions put it
+    at 10:00. Should a note say when the offset isn't the old edition's?
+14. **Only 9999 is taken for "no date yet".** One row at `2999-12-31 00:00` makes the report 1,954 lines.
+15. **One long id pads every row of the table.** An id of 30,000 characters among 20,000 rows takes the
+    report from 2.5 MB to 602 MB, and memory to 1.2 GB. `--csv` isn't affected.
