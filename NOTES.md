@@ -1,10 +1,7 @@
 # Notes
 
 ## Open questions about the spec
-- **How should a series be reported if all its dates are cancelled?** A cancelled date gets no row, but
-  rule 6 says that every series is reported. For now it gets one row with no date: `time`, `old` and
-  `new` are empty, `series` is `0 of 3`, and a note says why. It counts as unchanged. A program that
-  reads `--csv` has to allow for the empty `time`.
+None.
 
 ## Rules that must always hold
 1. The stretches cover exactly the seconds at which the two editions' offsets differ.
@@ -26,6 +23,7 @@
     as open.
 12. I'm never told that a cancelled date moves.
 13. Cancelling a date changes no other date's time, place or verdict.
+14. A series whose dates are all cancelled keeps its one row, with no time.
 
 ## Other rules that a user would notice
 - A time that's impossible in both editions is *now impossible*, with a note.
