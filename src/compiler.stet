@@ -30,13 +30,16 @@ pub data ZoneRules { base: Amount, rules: List<Rule> }
 
 // A zone starts late if its earliest `save` change sets the saving to zero, and so ends a saving
 // that no line began. `late_start` is then the instant of that change.
-pub data CompiledZone { timeline: Timeline, late_start: Instant? }
+//
+// A rule is idle if it makes no late start and, in each of its years through 9999, sets its part
+// to what it was just before.
+pub data CompiledZone { timeline: Timeline, late_start: Instant?, first_idle: Rule? }
 
 // Nothing can be dated after 9999, but its last hours are in the next year on another clock.
 const last_compiled_year = 10_000
 
 // One year's use of a rule. `reading` is what the rule's clock shows as it's due.
-type Change { reference: Reference, reading: Int, line: Int, part: Part, amount: Amount }
+type Change { reference: Reference, reading: Int, line: Int, year: u16, part: Part, amount: Amount }
 
 type Clocks { base: Amount, save: Amount }
 
@@ -84,6 +87,7 @@ fn Pending.new(rules: [Rule], reference: Reference) -> Pending {
         reference,
         reading,
         line: rule.line,
+        year: u16(year),
         part: rule.part,
         amount: rule.amount,
       })
@@ -267,5 +271,5 @@ pub fn compile(zone: ZoneRules) -> CompiledZone {
     previous = step
   }
 
-  CompiledZone { timeline, late_start }
+  CompiledZone { timeline, late_start, first_idle: none }
 }

@@ -113,20 +113,27 @@ data SmallRule { part: Part, amount: SmallAmount, second: SmallTime, reference: 
 type SmallRules = List<SmallRule> where it.size <= 5
 
 // A change that's made when its clock shows this tick.
-data Alarm { part: Part, amount: Int, tick: Int, reference: Reference }
+data Alarm { line: Int, part: Part, amount: Int, tick: Int, reference: Reference }
 
-// The offset at each tick, and the tick of any late start.
-data Ticks { offsets: List<Int>, late_start: Int? }
+// The offset at each tick, the tick of any late start, and the first idle line.
+data Ticks { offsets: List<Int>, late_start: Int?, idle_line: Int? }
 
 // Lets three clocks tick from `start` up to `end`. Returns none if the rules contradict each other,
 // or if a clock jumps to or past a rule's time.
 fn by_ticking(first_base: Int, alarms: [Alarm], start: Int, end: Int) -> Ticks? {
   var base = first_base, save = 0, waiting = copy alarms, offsets = List<Int>()
-  var savings = List<(Int, Int)>()
+  var savings = List<(Int, Int)>(), idle_lines = alarms.map(rule => rule.line)
   for now in start..end {
     shown = [now + base + save, now + base, now]
     due = waiting.filter(rule => rule.tick == shown[Int(rule.reference)])
     waiting.retain(rule => rule.tick != shown[Int(rule.reference)])
+    for rule in due {
+      is_late_start = rule.part is :save and rule.amount == 0 and savings.is_empty()
+      if is_late_start or rule.amount != if rule.part is :base { base } else { save } {
+        idle_lines.retain(line => line != rule.line)
+      }
+    }
+
     for rule in due {
       if due.any(other => other.part == rule.part and other.amount != rule.amount) { return none }
       if rule.part is :base { base = rule.amount } else { save = rule.amount }
@@ -138,36 +145,47 @@ fn by_ticking(first_base: Int, alarms: [Alarm], start: Int, end: Int) -> Ticks? 
     offsets.push(base + save)
   }
 
-  Ticks { offsets, late_start: if savings.first() is some((at, 0)) { at } else { none } }
+  Ticks {
+    offsets,
+    late_start: if savings.first() is some((at, 0)) { at } else { none },
+    idle_line: idle_lines.min(),
+  }
 }
 
 fn by_compiling(base: SmallAmount, small_rules: [SmallRule]) -> Ticks? {
-  rules = small_rules.map(rule => Rule {
-    line: 1,
-    part: rule.part,
-    amount: rule.amount,
-    day: YearlyDay { month: 1, choice: :fixed(1) },
-    time_of_day: rule.second,
-    reference: rule.reference,
-    first_year: 1970,
-    last_year: 1970,
-  })
+  var rules = List<Rule>()
+  for index, rule in small_rules {
+    rules.push(Rule {
+      line: index + 1,
+      part: rule.part,
+      amount: rule.amount,
+      day: YearlyDay { month: 1, choice: :fixed(1) },
+      time_of_day: rule.second,
+      reference: rule.reference,
+      first_year: 1970,
+      last_year: 1970,
+    })
+  }
 
   zone = compile(ZoneRules { base, rules }) catch _ { return none }
   offsets = List.filled_by(50, index => Int(zone.timeline.at_instant(index - 10).offset))
-  Ticks { offsets, late_start: zone.late_start }
+  Ticks { offsets, late_start: zone.late_start, idle_line: zone.first_idle?.line }
 }
 
 test "the table agrees with clocks that tick a second at a time" (
   base: SmallAmount,
   rules: SmallRules,
 ) {
-  alarms = rules.map(rule => Alarm {
-    part: rule.part,
-    amount: rule.amount,
-    tick: rule.second,
-    reference: rule.reference,
-  })
+  var alarms = List<Alarm>()
+  for index, rule in rules {
+    alarms.push(Alarm {
+      line: index + 1,
+      part: rule.part,
+      amount: rule.amount,
+      tick: rule.second,
+      reference: rule.reference,
+    })
+  }
 
   expect by_compiling(base, rules) == by_ticking(base, alarms, -10, 40)
 }
@@ -215,7 +233,7 @@ fn YearlyRule.year_range(self, first: FirstYear) -> (time.Year, time.Year) {
   (first.year + min(@years.0, @years.1), first.year + max(@years.0, @years.1))
 }
 
-fn YearlyRule.rule(self, first: FirstYear) -> Rule {
+fn YearlyRule.rule(self, first: FirstYear, line: Int) -> Rule {
   choice: days.Choice = match @search {
     :fixed => :fixed(@anchor.day)
     :forward => :on_or_after(@weekday, @anchor.day)
@@ -225,7 +243,7 @@ fn YearlyRule.rule(self, first: FirstYear) -> Rule {
 
   (first_year, last_year) = @year_range(first)
   Rule {
-    line: 1,
+    line,
     part: @part,
     amount: @amount * tick,
     day: YearlyDay { month: @anchor.month, choice },
@@ -250,11 +268,12 @@ fn YearlyRule.date_in(self, year: Int) -> time.Date? {
 
 fn yearly_alarms(rules: [YearlyRule], first: FirstYear) -> List<Alarm>? {
   var alarms = List<Alarm>()
-  for rule in rules {
+  for index, rule in rules {
     (first_year, last_year) = rule.year_range(first)
     for year in first_year..=last_year {
       due = (try rule.date_in(year)).day_number() * ticks_per_day + rule.tick_of_day
       alarms.push(Alarm {
+        line: index + 1,
         part: rule.part,
         amount: rule.amount,
         tick: due,
@@ -282,7 +301,7 @@ test "the table and the refusals agree with clocks that tick through three years
 
   zone = compile(ZoneRules {
     base: base * tick,
-    rules: rules.map(rule => rule.rule(first)),
+    rules: List.filled_by(rules.size, index => rules[index].rule(first, index + 1)),
   }) catch _ {
     expect expected is none
     return
@@ -293,4 +312,5 @@ test "the table and the refusals agree with clocks that tick through three years
     index => Int(zone.timeline.at_instant((start + index) * tick).offset),
   ) == expected.map(ticks => ticks.offsets.map(offset => offset * tick))
   expect zone.late_start == (expected?.late_start).map(at => at * tick)
+  expect zone.first_idle?.line == expected?.idle_line
 }

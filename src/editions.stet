@@ -186,6 +186,7 @@ spec fn Draft.is_compiled_in(self, edition: Edition) -> Bool {
   @base is some(base)
     and edition.zones.get(@name) is some(zone)
     and compiler.follows_rules(zone, base, @rules)
+    and zone.first_idle is none
 }
 
 // True if no rule of these zones names a later year.
@@ -195,17 +196,19 @@ spec fn end_by(drafts: [Draft], year: Int) -> Bool {
   }
 }
 
-// True if there are zones, and each has a name of its own, a base and rules that compile.
+// True if there are zones, and each has a name of its own, a base, and rules that compile with
+// no idle line.
 spec fn are_sound(drafts: [Draft]) -> Bool {
   drafts.size > 0 and every j, draft in drafts {
     (every i in 0..j { drafts[i].name != draft.name })
       and draft.base is some(base)
-      and compiler.compile(ZoneRules { base, rules: draft.rules }) returns _
+      and compiler.compile(ZoneRules { base, rules: draft.rules }) returns zone
+      and zone.first_idle is none
   }
 }
 
 pub fn read(text: Str) -> Edition {
-  // Each zone that was read gets a table that follows its own rules.
+  // Each zone that was read gets a table that follows its own rules, and has no idle line.
   claim if succeeds {
     read_drafts(text) returns all
       and result.zones.keys() == all.map(draft => draft.name)

@@ -9,6 +9,7 @@ spec fn Rule.calls_for(self, year: Int, change: Change) -> Bool {
     and @day.names(year, midnight.floor_div(seconds_per_day))
     and change.reference == @reference
     and change.line == @line
+    and change.year == year
     and change.part == @part
     and change.amount == @amount
 }
@@ -109,13 +110,42 @@ spec fn History.starts_late(self, rules: [Rule], instant: Int) -> Bool {
   }
 }
 
-// True if the zone has the offsets and any late start of clocks that change when the rules say and
-// at no other time, and no year is passed over for lack of its date.
+// A clock that's put back ticks to a change's time again, but only the first time counts.
+spec fn History.first_makes(self, change: Change, instant: Int) -> Bool {
+  @makes(change, instant) and every earlier: Instant {
+    if earlier < instant { not @makes(change, earlier) }
+  }
+}
+
+// True if the change is made at this instant, and either makes the late start or, in a year through
+// 9999, sets its part to something that it wasn't just before.
+spec fn History.has_effect(self, change: Change, instant: Int, late_start: Instant?) -> Bool {
+  @first_makes(change, instant)
+    and (change.part is :save and late_start == instant
+      or change.year <= 9999 and change.amount != @at(instant - 1).amount_of(change.part))
+}
+
+spec fn History.is_idle(self, line: Int, rules: [Rule], late_start: Instant?) -> Bool {
+  every change: Change {
+    every instant: Instant {
+      if change.line == line and is_called_for(change, rules) {
+        not @has_effect(change, instant, late_start)
+      }
+    }
+  }
+}
+
+// True if the zone has the offsets, any late start and any first idle rule of clocks that change
+// when the rules say and at no other time, and no year is passed over for lack of its date.
 pub spec fn follows_rules(zone: CompiledZone, base: Amount, rules: [Rule]) -> Bool {
   opaque
   (any history: History {
-    history.follows(base, rules) and history.is_shown_by(zone.timeline) and every instant: Instant {
-      (zone.late_start == instant) == history.starts_late(rules, instant)
-    }
+    history.follows(base, rules)
+      and history.is_shown_by(zone.timeline)
+      and zone.first_idle
+        == rules.first_where(rule => history.is_idle(rule.line, rules, zone.late_start))
+      and every instant: Instant {
+        (zone.late_start == instant) == history.starts_late(rules, instant)
+      }
   }) and every rule in rules { rule.has_all_its_days() }
 }
