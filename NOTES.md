@@ -24,6 +24,7 @@ None.
 12. I'm never told that a cancelled date moves.
 13. Cancelling a date changes no other date's time, place or verdict.
 14. A series whose dates are all cancelled keeps its one row, with no time.
+15. I get no report from rules with an idle line, and no other line is called idle.
 
 ## Other rules that a user would notice
 - A time that's impossible in both editions is *now impossible*, with a note.
@@ -55,6 +56,9 @@ None.
   makes that clock jump to the time or past it.
 - A rule is refused if one of its years lacks its date, as with February 29. So is a rule file with
   no zones, or with two of one name. Only one mistake in the rules is named.
+- An idle line is named only if its edition has no other mistake, in any zone.
+- Two lines that make the same change at one moment aren't idle. A line's change counts in the year
+  that it's for, even if its day falls in the year before or after.
 - A line of rules ends with LF or CR LF. Any other line break in the middle of one, such as a lone
   CR, is refused, even in a comment.
 - A file that isn't all UTF-8 is refused, and only the first line that isn't is named. No other

@@ -75,6 +75,15 @@ in force.
 No other missing rule is noticed, and the stretches follow the rules as written, even in a zone that
 starts late.
 
+A line with a day is *idle* if, in each of its years through 9999, it sets the base or the saving to
+what it was just before that moment. A line that makes a late start is never idle. An edition with an
+idle line is refused, even without appointments, and a zone's first idle line is named. Usually an
+old line has been left running, and gets there first. End that one with `through`, or remove the idle
+one.
+
+That only finds a line that never does anything. If an old line is left running, and the new one
+still gets there first in even one year, the rules are followed as written.
+
 ## Appointments
 
 A CSV file with the columns `id`, `zone`, `pin` and `time`, and perhaps `repeat` and `except`. Other
@@ -166,8 +175,11 @@ Three jobs are only tested, and the rules below depend on them:
 - A zone that's accepted follows its own rules through 9999. Each change is made on the day that its
   rule names, when its clock first ticks to its time, and the offset changes at no other second.
 - A zone is found to start late exactly if it does, and at the right second.
-- An edition is accepted if it has zones, and each has a name of its own, a base and rules that
-  compile. That valid rules do compile is only tested, against a model whose clocks tick.
+- No edition with an idle line is accepted. The line that's found in a zone is its first idle one,
+  and none is found if it has none.
+- An edition is accepted if it has zones, and each has a name of its own, a base, and rules that
+  compile with no idle line. That valid rules do compile is only tested, against a model whose clocks
+  tick.
 
 **The stretches.** It's proved that:
 - They cover exactly the seconds where the offsets differ. They're in order, don't overlap, and have

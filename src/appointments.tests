@@ -198,21 +198,45 @@ data Event { pause: Pause, part: Part, hours: Hours, reference: Reference, rank:
 type Events = List<Event> where it.size <= 5
 data Story { base_hours: BaseHours, events: Events }
 
-fn Story.rules(self) -> Text {
+data StoryLine { rank: u8, text: Text, is_idle: Bool }
+
+fn Story.lines(self) -> List<StoryLine> {
   first_base = @base_hours * hour
-  var now = story_start, base = first_base, save = 0, lines = List<(u8, Text)>()
+  var now = story_start, base = first_base, save: Int? = none
+  var lines =
+    [StoryLine { rank: 0, text: "base {calendar.offset_text(base)}\n", is_idle: false }].list()
   for event in @events {
     now += event.pause.seconds
-    shown = now + [base + save, base, 0][Int(event.reference)]
+    shown = now + [base + (save else 0), base, 0][Int(event.reference)]
     date = time.Date.from_day_number(shown / (24 * hour))
     day = "{time.month_names[date.month - 1]} {date.day}"
     when = "{day} at {shown / hour % 24}:00 {event.reference.name} in {date.year}"
     amount = event.hours * hour + if event.part is :base { first_base } else { 0 }
-    lines.push((event.rank, "{event.part.name} {calendar.offset_text(amount)} on {when}\n"))
+    lines.push(StoryLine {
+      rank: event.rank,
+      text: "{event.part.name} {calendar.offset_text(amount)} on {when}\n",
+      is_idle: if event.part is :base { base == amount } else { save == amount },
+    })
+
     if event.part is :base { base = amount } else { save = amount }
   }
 
-  "base {calendar.offset_text(first_base)}\n" + lines.sorted().map(line => line.1).join("")
+  lines.sorted_by(line => line.rank)
+}
+
+test "a zone is refused just if it has an idle line, and the first is named" (story: Story) {
+  lines = story.lines()
+  text = "zone A\n" + lines.map(line => line.text).join("")
+  if lines.find_where(line => line.is_idle) is some(index) {
+    expect editions.read(text) fails problem and problem.line == index + 2
+  } else {
+    expect editions.read(text) succeeds
+  }
+}
+
+// Leaving out the idle lines changes nothing else in the story.
+fn Story.rules(self) -> Text {
+  @lines().filter(line => not line.is_idle).map(line => line.text).join("")
 }
 
 fn Story.late_year(self) -> Int? {

@@ -195,6 +195,25 @@ fn Clocks.apply(edit self, step: Step) {
   }
 }
 
+// Takes out the lines that this step shows not to be idle. Each is compared with the clocks before
+// the whole step, so two lines that make one change together both count.
+fn rule_out(edit idle_lines: Set<Int>, step: Step, before: Clocks, late_start: Instant?) {
+  claim every line: Int {
+    idle_lines.has(line)
+      == ((old idle_lines).has(line) and not any change in step.changes {
+        change.line == line and change.matters(step.at, before, late_start)
+      })
+  }
+
+  for change in step.changes {
+    was = if change.part is :base { before.base } else { before.save }
+    is_late_start = change.part is :save and late_start == step.at
+    if is_late_start or change.year < last_compiled_year and change.amount != was {
+      idle_lines.swap_remove(change.line)
+    }
+  }
+}
+
 // Each change is made when its clock first ticks to its time. If an earlier change makes that clock
 // jump to the time or past it, the rules are refused, and not repaired by moving the change.
 pub fn compile(zone: ZoneRules) -> CompiledZone {
@@ -206,6 +225,7 @@ pub fn compile(zone: ZoneRules) -> CompiledZone {
   var previous: Step? = none
   var first_save: Instant? = none
   var late_start: Instant? = none
+  var idle_lines = Set.of(zone.rules.map(rule => rule.line))
 
   // The history so far, and the instant of its latest step.
   spec var history = History { first: clocks, eras: [] }
@@ -254,10 +274,21 @@ pub fn compile(zone: ZoneRules) -> CompiledZone {
       late_start is none
     }
 
+    // A line is idle until one of its changes has an effect.
+    invariant every change: Change {
+      if is_pending(change, queues) { not history.is_made(change, now) }
+    }
+
+    invariant history.leaves_idle(idle_lines, zone.rules, late_start, now)
+
     if previous is some(jump) and step.at <= jump.at {
       fail clash(step.changes[0], jump.overtaking_reason())
     }
 
+    spec earlier = history
+    spec earlier_idle = idle_lines
+    spec earlier_late_start = late_start
+    before = clocks
     clocks.apply(step)
     timeline.change(step.at, clocks.offset(:wall))
     if first_save is none and step.changes.any(change => change.part is :save) {
@@ -265,11 +296,19 @@ pub fn compile(zone: ZoneRules) -> CompiledZone {
       if clocks.save == 0 { late_start = step.at }
     }
 
+    rule_out(edit idle_lines, step, before, late_start)
+
     spec history = history.then(step.at, clocks)
     prove every change in step.changes { history.makes(change, step.at) }
+    proof idle_after_step(
+      earlier, now, earlier_idle, earlier_late_start, step, before, clocks, zone.rules, idle_lines,
+      late_start,
+    )
     spec now = step.at
     previous = step
   }
 
-  CompiledZone { timeline, late_start, first_idle: none }
+  proof idle_at_end(history, now, idle_lines, zone.rules, late_start)
+  first_idle = zone.rules.first_where(rule => idle_lines.has(rule.line))
+  CompiledZone { timeline, late_start, first_idle }
 }

@@ -186,7 +186,6 @@ spec fn Draft.is_compiled_in(self, edition: Edition) -> Bool {
   @base is some(base)
     and edition.zones.get(@name) is some(zone)
     and compiler.follows_rules(zone, base, @rules)
-    and zone.first_idle is none
 }
 
 // True if no rule of these zones names a later year.
@@ -207,8 +206,27 @@ spec fn are_sound(drafts: [Draft]) -> Bool {
   }
 }
 
+spec fn Edition.has_no_idle_line(self) -> Bool {
+  every _, zone in @zones { zone.first_idle is none }
+}
+
+// An idle line usually means that the one which it was meant to replace is still running.
+fn Edition.check_idle_lines(self) {
+  claim succeeds == @has_no_idle_line()
+
+  for _, zone in @zones {
+    rule = zone.first_idle else continue
+    part = if rule.part is :base { "base" } else { "saving" }
+    fail Problem {
+      line: rule.line,
+      message: "this line is idle: it never changes the {part}, so end the line that gets there "
+        + "before it, or remove it",
+    }
+  }
+}
+
 pub fn read(text: Str) -> Edition {
-  // Each zone that was read gets a table that follows its own rules, and has no idle line.
+  // Each zone that was read gets a table that follows its own rules.
   claim if succeeds {
     read_drafts(text) returns all
       and result.zones.keys() == all.map(draft => draft.name)
@@ -221,6 +239,8 @@ pub fn read(text: Str) -> Edition {
       and (result.last_named_year == 0 or not end_by(all, result.last_named_year - 1))
   }
 
+  claim if succeeds { result.has_no_idle_line() }
+
   // Once its lines are read, a sound edition isn't refused.
   claim if read_drafts(text) returns all and are_sound(all) { succeeds }
 
@@ -228,6 +248,8 @@ pub fn read(text: Str) -> Edition {
   drafts = read_drafts(text)
   for done, draft in drafts {
     invariant edition.zones.keys() == drafts[..done].map(one => one.name)
+    invariant every one in drafts[..done] { one.is_compiled_in(edition) }
+    invariant if are_sound(drafts) { edition.has_no_idle_line() }
 
     if edition.zones.has(draft.name) {
       fail Problem { line: draft.line, message: "there is already a zone called {draft.name}" }
@@ -245,5 +267,8 @@ pub fn read(text: Str) -> Edition {
   }
 
   if edition.zones.is_empty() { fail Problem { line: 1, message: "there are no zones" } }
+
+  // This comes last, since mending another mistake may give an idle line its work.
+  edition.check_idle_lines()
   edition
 }

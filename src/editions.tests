@@ -89,6 +89,57 @@ test "a mistake in a rule is named" {
   expect refusal("zone A\nbase +00:00\n{rule}") == "3: {message}"
 }
 
+// The idle line among these, which begin on line 3 of a zone at +00:00.
+fn idle_line(lines: [Str]) -> Int? {
+  _ = read("zone A\nbase +00:00\n{lines.join("\n")}") catch problem {
+    if not problem.message.starts_with("this line is idle") { fail problem }
+    return problem.line
+  }
+
+  none
+}
+
+test "a line that repeats the base is idle" {
+  expect refusal("zone A\nbase +01:00\nbase +01:00 on May 1 at 00:00 from 2028")
+    == "3: this line is idle: it never changes the base, so end the line that gets there before "
+      + "it, or remove it"
+}
+
+test "one year's change keeps a line from being idle, but only through 9999" {
+  start = "save +01:00 on May 1 at 00:00 in 2028"
+  end = "save +00:00 on June 1 at 00:00 in 2028"
+  yearly = "save +00:00 on July 1 at 00:00 from 2028"
+  expect idle_line([start, end, yearly]) == 5
+  expect idle_line([start, end, yearly, "save +01:00 on May 1 at 00:00 in 9999"]) is none
+  expect idle_line([start, end, yearly, "save +01:00 on August 1 at 00:00 in 9999"]) == 5
+}
+
+test "a change counts in its line's year, even if it falls in another" {
+  late = "base +00:00 on the Sunday on or after December 31 at 12:00 in 9999"
+  expect idle_line(["base +01:00 on December 30 at 00:00 in 9999", late]) is none
+
+  // For the year 10000, that's December 26, 9999.
+  early = "base +00:00 on the Sunday on or before January 1 at 12:00 from 2028"
+  expect idle_line(["base +01:00 on December 1 at 00:00 in 9999", early]) == 4
+}
+
+test "only the lines that make a late start are let off by it" {
+  late = "save +00:00 on May 1 at 00:00 in 2028"
+  expect idle_line([late, late]) is none
+  expect idle_line(["save +00:00 on June 1 at 00:00 in 2028", late]) == 3
+  expect idle_line([late, "base +00:00 on May 1 at 00:00 in 2028"]) == 4
+}
+
+test "any other mistake is named before an idle line" {
+  (mistake, message) = each(
+    ("shift +1:00", `expected "zone", "base" or "save", but found "shift"`),
+    ("save +1:00 on February 29 at 2:00 from 9996", "there is no such date in 9997"),
+    ("zone A\nbase +00:00", "there is already a zone called A"),
+  )
+  expect refusal("zone A\nbase +00:00\nbase +00:00 on May 1 at 00:00 in 2028\n{mistake}")
+    == "4: {message}"
+}
+
 const real_rules: [u8] = embed "golden/real.rules"
 const real_transitions: [u8] = embed "golden/real.transitions"
 
@@ -232,7 +283,7 @@ fn edge_rules() -> List<Rule> {
 const edge_amounts: List<Amount> = [-86_399, -1, 0, 1, 86_399]
 
 test "no sound rule is refused, at any edge or in any spelling" {
-  zones = edge_rules().map(rule => ZoneRules { base: 0, rules: [rule] })
+  zones = edge_rules().map(rule => ZoneRules { base: 3600, rules: [rule] })
     + edge_amounts.map(base => ZoneRules { base, rules: [] })
   (lines, expected) = write_out(zones, each(Spelling.all))
   text = lines.join("\n")

@@ -132,13 +132,16 @@ test "by default the list ends a year after the latest that any file names" with
   latest = each(0..5)
   years = List.filled_by(5, index => if index == latest { 2040 } else { 2030 })
   summer = "save +01:00 on May 1 at 00:00 from 2020\nsave +00:00 on June 1 at 00:00 from 2020"
-  idle = "save +00:00 on July 1 at 00:00"
+  ending = "save +00:00 on June 1 at 00:00"
   with_examples(() => {
     write_file(
       "old",
-      "zone B\nbase +00:00\n{idle} from 2020 through {years[0]}\nzone A\nbase +00:00",
+      "zone B\nbase +00:00\n{ending} from 2020 through {years[0]}\nzone A\nbase +00:00",
     )
-    write_file("new", "zone A\nbase +00:00\n{idle} from {years[1]}\n{idle} in {years[2]}\n{summer}")
+    write_file(
+      "new",
+      "zone A\nbase +00:00\n{ending} from {years[1]}\n{ending} in {years[2]}\n{summer}",
+    )
     write_file(
       "some",
       "id,zone,pin,time\na,A,wall,{years[3]}-12-31 23:59\nb,A,instant,{years[4]}-01-01T00:00Z\nc,A,wall,2025-01-01 00:00\n",
@@ -420,7 +423,7 @@ test "a placeholder date keeps its row and its verdict, and counts in the exit c
 
 // The last year to list for one appointment, in a zone at +11:00 whose rules name these years.
 fn last_listed(pinned: Str, rule_years: Str, flags: Str) -> Text {
-  write_file("rules", "zone A\nbase +11:00\nbase +11:00 on May 1 at 00:00 {rule_years}")
+  write_file("rules", "zone A\nbase +10:00\nbase +11:00 on May 1 at 00:00 {rule_years}")
   write_file("one", "id,zone,pin,time\na,A,{pinned}\n")
   title = copy run_command("rules rules one --tables{flags}").stdout.lines()[0]
   title.trim_prefix("Transitions in the old edition, through ")

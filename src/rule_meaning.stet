@@ -117,15 +117,18 @@ spec fn History.first_makes(self, change: Change, instant: Int) -> Bool {
   }
 }
 
-// True if the change is made at this instant, and either makes the late start or, in a year through
-// 9999, sets its part to something that it wasn't just before.
+// True if a change at this instant makes the late start or, in a year through 9999, sets its part
+// to something that it wasn't just before.
+spec fn Change.matters(self, instant: Int, before: Clocks, late_start: Instant?) -> Bool {
+  @part is :save and late_start == instant or @year <= 9999 and @amount != before.amount_of(@part)
+}
+
 spec fn History.has_effect(self, change: Change, instant: Int, late_start: Instant?) -> Bool {
-  @first_makes(change, instant)
-    and (change.part is :save and late_start == instant
-      or change.year <= 9999 and change.amount != @at(instant - 1).amount_of(change.part))
+  @first_makes(change, instant) and change.matters(instant, @at(instant - 1), late_start)
 }
 
 spec fn History.is_idle(self, line: Int, rules: [Rule], late_start: Instant?) -> Bool {
+  opaque
   every change: Change {
     every instant: Instant {
       if change.line == line and is_called_for(change, rules) {
