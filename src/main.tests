@@ -1020,3 +1020,18 @@ test "lines that make one change together, or a late start, aren't idle" with sc
     expect run_command("old new booked --csv") == CommandResult { exit_code: 1, stdout: expected }
   })
 }
+
+test "a repeat rule under another heading is refused" with scenarios {
+  booked = """
+    id,zone,pin,time,rrule
+    physio,America/New_York,wall,2028-03-07 09:00,FREQ=WEEKLY;COUNT=3
+
+    """
+  with_examples(() => {
+    write_file("booked", booked)
+    expect run_command("old new booked") == refused(
+      `booked:2: column 5 ("rrule") is ignored, but has a repeat rule, so remove it or head it `
+        + `"repeat", with any cancelled days under "except"`
+    )
+  })
+}
