@@ -261,6 +261,13 @@ pub fn assess_all(
       }
   }
 
+  // No series is taken for one visit because its rule is in a column that's ignored.
+  claim if succeeds {
+    every i, appointment in result.appointments {
+      if appointment.kind is :single { not sheets.hides_rule_in_row(text, i) }
+    }
+  }
+
   // A refusal names each bad row and no good one, and then any mistake in the CSV.
   claim if fails refusal {
     refusal.problems.map(problem => problem.line)

@@ -363,3 +363,50 @@ test "a stray quote or CR is named by its own line" (above: Layout, layout: Layo
     expect refused_lines(damaged) == [line + layout.note_breaks]
   }
 }
+
+table Heading    | written: Str {
+  rrule          | "rrule"
+  padded         | " RRULE "
+  blank          | ""
+  no_break_space | "repeat\u{a0}"
+}
+
+table Remark | written: Str                    | has_rule: Bool {
+  empty      | ""                              | false
+  near_miss  | "FREQ, frequency=2"             | false
+  bare       | "FREQ=WEEKLY"                   | true
+  prefixed   | "RRULE:COUNT=3;Freq=Daily"      | true
+  unreadable | "été\nsee freq=fortnightly too" | true
+}
+
+data Extra { position: u8, heading: Heading, remark: Remark }
+type Extras = List<Extra> where it.size <= 4
+
+test "a single appointment is refused just for the first ignored cell with a rule" (
+  extras: Extras,
+  repeat: Bool?,
+) {
+  // Each column has a heading, a cell, and whether that's a rule which would be ignored.
+  var columns: List<(Text, Text, Bool)> = [
+    ("ID", "FREQ=1", false),
+    ("zone", "A", false),
+    ("pin", "wall", false),
+    ("time", "2028-01-01 10:00", false),
+  ]
+  if repeat is some(is_series) {
+    columns.push((" Repeat", if is_series { "FREQ=DAILY;COUNT=2" } else { " " }, false))
+  }
+
+  for extra in extras {
+    column = ("{extra.heading.written}", "\"{extra.remark.written}\"", extra.remark.has_rule)
+    columns.insert(Int(extra.position) % (columns.size + 1), column)
+  }
+
+  found = refusals("{columns.map(one => one.0).join(",")}\n{columns.map(one => one.1).join(",")}")
+  if repeat != true and columns.find_where(one => one.2) is some(index) {
+    expect found is [only]
+      and only.starts_with("2: column {index + 1} (\"{columns[index].0.trim()}\") is ignored")
+  } else {
+    expect found.is_empty()
+  }
+}

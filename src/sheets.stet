@@ -72,6 +72,28 @@ spec fn is_under_optional(
   if lacks(header, column) { value == "" } else { is_under(value, column, header, record) }
 }
 
+spec fn is_ignored(heading: [u8]) -> Bool {
+  name = heading.trim().lower_ascii()
+  name != "id"
+    and name != "zone"
+    and name != "pin"
+    and name != "time"
+    and name != "repeat"
+    and name != "except"
+}
+
+spec fn hides_rule(header: [List<u8>], record: [List<u8>]) -> Bool {
+  any i in 0..min(header.size, record.size) {
+    is_ignored(header[i]) and record[i].lower_ascii().contains("freq=")
+  }
+}
+
+// True if an ignored cell has "FREQ=" in it, in this row of those under the header of `text`.
+pub spec fn hides_rule_in_row(text: [u8], index: Int) -> Bool {
+  records = filled_records(csv.without_bom(text, true))
+  0 <= index < records.size - 1 and hides_rule(records[0], records[index + 1])
+}
+
 spec fn is_copy(row: Row, header: [List<u8>], record: [List<u8>]) -> Bool {
   is_under(row.id, "id", header, record)
     and is_under(row.zone, "zone", header, record)
