@@ -25,6 +25,7 @@ None.
 13. Cancelling a date changes no other date's time, place or verdict.
 14. A series whose dates are all cancelled keeps its one row, with no time.
 15. I get no report from rules with an idle line, and no other line is called idle.
+16. A row whose ignored cell holds a repeat rule is never judged as a single appointment.
 
 ## Other rules that a user would notice
 - A time that's impossible in both editions is *now impossible*, with a note.
@@ -79,7 +80,7 @@ None.
 - An `UNTIL` in 9999 still ends its series if it comes before the end of the `--horizon` year. The
   series is open all the same.
 - The limit of 10,000 dates counts an open series' dates through `--horizon`.
-- A series whose first date would be a bad row alone gets that message, whatever its rule says.
+- A series whose id, zone, pin or time is bad gets that message, whatever its rule says.
 - Cancelling a first date doesn't mend it: it still has to fit `BYDAY` and `UNTIL`, and its zone has to
   start in time. A row's `except` cell is blamed only if the rest is good, and only for one item.
 - If a series' first date is cancelled and the rest are unchanged, the first that's left gets the row.

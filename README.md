@@ -105,6 +105,11 @@ Booking systems write 9999-12-31 for "no date yet". So an appointment whose year
 9999 or later doesn't lengthen the list of stretches. It keeps its row and its verdict, and counts in
 the summary and the exit code.
 
+A single appointment is a bad row if an ignored cell contains `FREQ=`, in any mix of cases, since it's
+probably a series under a heading such as `rrule`. The first such column is named. Remove it or head it
+`repeat`, with any cancelled days under `except`. Nothing else in an ignored cell is noticed: not
+"every Tuesday", nor cancelled days under `exdate`, nor `FREQ=` in a row that's a series already.
+
 ## Series
 
 A row whose `repeat` cell isn't blank is a *series*, and its `time` is its first date. The cell holds
@@ -130,7 +135,8 @@ and no others, with that year on their clocks. A first date after that year is s
 
 A series is a bad row if:
 - Its rule has any other part or value, or an empty or repeated part.
-- Its first date doesn't fit `BYDAY`, is after `UNTIL`, or would be a bad row alone.
+- Its first date doesn't fit `BYDAY`, or is after `UNTIL`.
+- Its id, zone, pin or time would make a single appointment bad.
 - It has more than 10,000 dates.
 - It's open, and there's no `--horizon`.
 
@@ -169,7 +175,7 @@ Three jobs are only tested, and the rules below depend on them:
   other file gets as far as the checks below.
 - **Putting the answers into words:** the column headings, the name of each verdict, how a time or an
   offset is written, the numbers and `+` in the `series` cell, the notes, the lines under each table
-  with their counts, and the error messages with their line numbers.
+  with their counts, and the error messages with their line and column numbers.
 
 **The clocks.** `src/rule_meaning.stet` spells out what the rules mean. It's proved that:
 - A zone that's accepted follows its own rules through 9999. Each change is made on the day that its
@@ -200,8 +206,9 @@ That a stretch isn't split for no reason is only tested.
 - A refusal names each bad row and no good one. If the CSV itself has a mistake, it's only tested that
   all the rows above the mistake are checked.
 - A single appointment with an id, a pin and its time, and a zone that both editions have is bad
-  exactly if its `except` cell isn't blank, or either edition of that zone starts late in its year or
-  after. So no instant at or before a late start gets a row, alone or in a series.
+  exactly if its `except` cell isn't blank, an ignored cell contains `FREQ=`, or either edition of that
+  zone starts late in its year or after. So no instant at or before a late start gets a row, alone or
+  in a series.
 - A text with no bad row is refused only if it isn't CSV, if its header lacks one of the four columns
   or repeats one that's used, or if a row that isn't all blank has more or fewer cells than the header.
 - A wall appointment gets every instant at which the clock shows its time, and no other. It's called
@@ -217,9 +224,9 @@ That a stretch isn't split for no reason is only tested.
 a repeat rule means. It's proved that:
 - A series has exactly the dates that its rule gives, on its own clock and up to its end or the
   horizon. They begin with its first date, and are in order, with none twice.
-- A series whose rule is read, and whose first date would be good alone, is refused exactly if that
-  date doesn't fit `BYDAY` or is after `UNTIL`, if it has more than 10,000 dates, if it's open with
-  no horizon, or if an item in `except` isn't a day.
+- A series whose rule is read, and whose id, zone, pin and time are good, is refused exactly if its
+  first date doesn't fit `BYDAY` or is after `UNTIL`, if it has more than 10,000 dates, if it's open
+  with no horizon, or if an item in `except` isn't a day.
 - A date is cancelled exactly if `except` lists its day on the series' clock. It then gets no row, and
   changes no other date's time, place or verdict.
 - Each date that's left gets the verdict that it would get alone. Each of those that isn't unchanged

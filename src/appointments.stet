@@ -62,7 +62,7 @@ spec fn is_good(row: Row, old_edition: Edition, new_edition: Edition, horizon: Y
     and starts_in_time(old_zone, pin)
     and starts_in_time(new_zone, pin)
     and if row.repeat.is_blank() {
-      row.except.is_blank()
+      row.except.is_blank() and row.hidden_rule is none
     } else {
       stated_series(row, pin) is some(stated)
         and stated.is_sound(old_zone.timeline, new_zone.timeline, horizon)
@@ -209,6 +209,14 @@ fn assess_row(row: Row, old_edition: Edition, new_edition: Edition, horizon: Yea
   if row.repeat.is_blank() {
     if not row.except.is_blank() {
       fail problem_at(row, "\"except\" has to be blank for a single appointment")
+    }
+
+    if row.hidden_rule is some(column) {
+      fail problem_at(
+        row,
+        "column {column.number} (\"{column.heading}\") is ignored, but has a repeat rule, so remove "
+          + `it or head it "repeat", with any cancelled days under "except"`,
+      )
     }
 
     found = findings.judge([pin], Set(), old_zone.timeline, new_zone.timeline)

@@ -1,11 +1,23 @@
-// Reads the rows of the appointments file, without looking at what their cells mean.
+// Reads the rows of the appointments file, without judging their cells.
 import csv
 import system
 import ./problems { Problem }
 
+// Columns are numbered from 1, since a heading may be blank or shared.
+pub data Column { number: Int, heading: Text }
+
 // The cells that an appointment needs, as they were written, and the line on which they start.
 // `repeat` and `except` are empty if the file has no such column.
-pub data Row { line: Int, id: Text, zone: Text, pin: Text, time: Text, repeat: Text, except: Text }
+pub data Row {
+  line: Int,
+  id: Text,
+  zone: Text,
+  pin: Text,
+  time: Text,
+  repeat: Text,
+  except: Text,
+  hidden_rule: Column?,  // the first other column whose cell has "FREQ=" in it
+}
 
 // Nothing is read past a mistake in the header or in the CSV itself, such as a stray quote.
 pub data Sheet { rows: List<Row>, has_repeats: Bool, mistake: Problem? }
@@ -101,6 +113,7 @@ spec fn is_copy(row: Row, header: [List<u8>], record: [List<u8>]) -> Bool {
     and is_under(row.time, "time", header, record)
     and is_under_optional(row.repeat, "repeat", header, record)
     and is_under_optional(row.except, "except", header, record)
+    and (row.hidden_rule is not none) == hides_rule(header, record)
 }
 
 // True if `rows` leaves out nothing that's under the header of `text`, and keeps its order.
@@ -169,6 +182,33 @@ fn find_optional_column(header: [Text], column: Str, line: Int) -> Int? {
   find_column(header, column, line)
 }
 
+fn ignored_columns(header: [Text]) -> List<Int> {
+  claim every i: Int {
+    result.has(i) == (0 <= i < header.size and is_ignored(header[i]))
+  }
+
+  var ignored = List<Int>()
+  for index, heading in header {
+    if heading.trim().lower_ascii() is not "id" | "zone" | "pin" | "time" | "repeat" | "except" {
+      ignored.push(index)
+    }
+  }
+
+  ignored
+}
+
+fn find_hidden_rule(header: [Text], ignored: [Int], cells: [Text]) -> Column? {
+  proved require cells.size == header.size
+  proved require every i: Int {
+    ignored.has(i) == (0 <= i < header.size and is_ignored(header[i]))
+  }
+
+  claim (result is not none) == hides_rule(header, cells)
+
+  index = try ignored.first_where(at => cells[at].lower_ascii().contains("freq="))
+  Column { number: index + 1, heading: header[index].trim() }
+}
+
 pub fn read(text: Str) -> Sheet {
   claim (result.mistake is none) == is_sound(csv.without_bom(text, true))
   claim if result.mistake is none { has_every_row(result.rows, text) }
@@ -184,6 +224,7 @@ pub fn read(text: Str) -> Sheet {
     time = find_column(header, "time", reader.line)
     repeat = find_optional_column(header, "repeat", reader.line)
     except = find_optional_column(header, "except", reader.line)
+    ignored = ignored_columns(header)
     has_repeats = repeat is not none
 
     spec records = filled_records(csv.without_bom(text, true))
@@ -206,6 +247,7 @@ pub fn read(text: Str) -> Sheet {
         time: cells[time],
         repeat: if repeat is some(index) { cells[index] } else { "" },
         except: if except is some(index) { cells[index] } else { "" },
+        hidden_rule: find_hidden_rule(header, ignored, cells),
       })
     }
   } catch mistake {
