@@ -1035,3 +1035,16 @@ test "a repeat rule under another heading is refused" with scenarios {
     )
   })
 }
+
+test "a short year doesn't cut an open series down to its first date" with scenarios {
+  booked = """
+    id,zone,pin,time,repeat
+    physio,America/New_York,wall,2028-01-04 09:00,FREQ=WEEKLY
+
+    """
+  with_examples(() => {
+    write_file("booked", booked)
+    expect run_command("old new booked --csv --horizon 30")
+      == refused("--horizon must be a year of four digits (see --help)")
+  })
+}
