@@ -1048,3 +1048,31 @@ test "a short year doesn't cut an open series down to its first date" with scena
       == refused("--horizon must be a year of four digits (see --help)")
   })
 }
+
+table YearSign | written: Str {
+  absent       | ""
+  plus         | "+"
+  minus        | "-"
+}
+
+type Digit = Int where 0 <= it <= 9
+type Digits = List<Digit> where 1 <= it.size <= 5
+
+test "an option takes just the years that the rules do" (sign: YearSign, digits: Digits)
+    with scenarios {
+  year = sign.written + digits.map(digit => "{digit}").join("")
+  with_examples(() => {
+    write_file("rules", "zone A\nbase +00:00\nbase +01:00 on May 1 at 00:00 in {year}")
+    write_file("plain", "zone A\nbase +00:00")
+    is_year = sign is :absent and digits.size == 4
+    expect run_command("rules rules").exit_code == if is_year { 0 } else { 2 }
+    for option in ["--from", "--through", "--horizon"] {
+      expect run_command("plain plain {option} {year}")
+        == if is_year {
+          CommandResult { stdout: "The editions agree at every second.\n" }
+        } else {
+          refused("{option} must be a year of four digits (see --help)")
+        }
+    }
+  })
+}
