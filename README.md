@@ -38,6 +38,9 @@ from the year 0000 through 9999. Leave out the appointments to see just the stre
 | `--tables` | Also lists both transition tables |
 | `--csv` | Prints only the appointments, as CSV for another program. Ids are written as they came, even one that a spreadsheet would take for a formula |
 
+A `YEAR` is exactly four digits with no sign, as in the rules, or else the run is refused. A wrong year
+of four digits isn't noticed: `--horizon 2003` checks only the first date of a series in 2028.
+
 The exit code is 0 if every appointment is unchanged, 1 if any isn't, 2 for bad input, in which case
 there's no report, and 3 if the report couldn't be written.
 

@@ -133,6 +133,11 @@ pub fn first_of_month(month: Int) -> Int {
   day_number(month.floor_div(12), month.floor_mod(12) + 1, 1) else panic("every month has a 1st")
 }
 
+// Reads exactly four digits, so that 30 isn't taken for the year 0030 when 2030 was meant.
+pub fn parse_year(text: Str) -> time.Year? {
+  if text.size == 4 { time.Year.of(try text.parse_digits(10)) } else { none }
+}
+
 fn parse_sixtieths(text: Str) -> Int? {
   number = try text.parse_digits(10)
   if text.size == 2 and number < 60 { number } else { none }

@@ -43,10 +43,6 @@ fn parse_month(word: Str) -> time.Month? {
   time.Month.of(1 + (try time.month_names.find_where(name => name.equals_no_case_ascii(word))))
 }
 
-fn parse_year(word: Str) -> time.Year? {
-  if word.size == 4 { time.Year.of(try word.parse_digits(10)) } else { none }
-}
-
 // The first day of the month on which the first to the fourth of a weekday can fall.
 table earliest_day(ordinal: Str) -> DayOfMonth? {
   "first"  => 1
@@ -96,7 +92,7 @@ fn Line.read_day(edit self) -> YearlyDay {
   YearlyDay { month, choice: :fixed(@read_day_of_month()) }
 }
 
-fn Line.read_year(edit self) -> time.Year { @read("a year of four digits", parse_year) }
+fn Line.read_year(edit self) -> time.Year { @read("a year of four digits", calendar.parse_year) }
 
 // Returns the first year, and the last if there is one.
 fn Line.read_years(edit self) -> (time.Year, time.Year?) {

@@ -13,18 +13,30 @@ import ./editions { Edition }
 import ./problems { Problem }
 import ./zone_report
 
+// A year on the command line, which is written as in the rules.
+data WrittenYear { year: time.Year }
+
+WrittenYear is Shown {
+  fn text(self) -> Text { @year.zero_pad(4) }
+}
+
+WrittenYear is FromText {
+  misfit = "must be a year of four digits"
+  fn read(text: Str) -> WrittenYear? { WrittenYear { year: try calendar.parse_year(text) } }
+}
+
 // Compares two editions of time zone rules, and shows which appointments the new one moves.
 data Options {
-  old_rules: cli.File,        // the old edition of the rules
-  new_rules: cli.File,        // the new edition
-  appointments: cli.File?,    // a CSV file of id, zone, pin, time and maybe repeat and except
-  first_year: time.Year = 0,  // the first year to list
-  last_year: time.Year?,      // the last year to list, by default the one after those in the files
-  horizon: time.Year?,        // the last year to check of a series that has no end
-  tables: Bool,               // also list both transition tables
-  csv: Bool,                  // print only the appointments, as CSV
+  old_rules: cli.File,  // the old edition of the rules
+  new_rules: cli.File,  // the new edition
+  appointments: cli.File?,  // a CSV file of id, zone, pin, time and maybe repeat and except
+  first: WrittenYear = WrittenYear { year: 0 },  // the first year to list
+  last: WrittenYear?,  // the last year to list, by default the one after those in the files
+  horizon: WrittenYear?,  // the last year to check of a series that has no end
+  tables: Bool,  // also list both transition tables
+  csv: Bool,  // print only the appointments, as CSV
 }
-  where first_year <= (last_year else first_year), "--from is after --through",
+  where first.year <= (last else first).year, "--from is after --through",
     not csv or appointments is not none, "--csv needs APPOINTMENTS",
     not (csv and tables), "--csv can't be used with --tables"
 
@@ -32,8 +44,8 @@ Options is cli.Cli {
   old_rules as "OLD",
   new_rules as "NEW",
   appointments as "APPOINTMENTS",
-  first_year as "--from YEAR",
-  last_year as "--through YEAR",
+  first as "--from YEAR",
+  last as "--through YEAR",
   horizon as "--horizon YEAR"
 }
 
@@ -90,7 +102,10 @@ fn read_inputs(options: Options) -> Inputs {
       some(file) => any read_text(named) returned text {
         named == file
           and appointments.assess_all(
-            text, result.old_edition, result.new_edition, options.horizon,
+            text,
+            result.old_edition,
+            result.new_edition,
+            options.horizon?.year,
           ) returns all
           and result.bookings == all
       }
@@ -102,7 +117,12 @@ fn read_inputs(options: Options) -> Inputs {
   new_edition = read_edition(options.new_rules)
   file = options.appointments else return Inputs { old_edition, new_edition, bookings: Bookings {} }
   text = read_text(file)
-  bookings = appointments.assess_all(text, old_edition, new_edition, options.horizon) catch bad {
+  bookings = appointments.assess_all(
+    text,
+    old_edition,
+    new_edition,
+    options.horizon?.year,
+  ) catch bad {
     fail bad_lines(file, bad.problems)
   }
 
@@ -131,16 +151,16 @@ fn Inputs.last_named_year(self) -> Int {
 
 // By default, the list goes one year past the files, to show the pattern that then repeats.
 fn listed_years(options: Options, inputs: Inputs) -> Years {
-  claim result.first == options.first_year
-  claim if options.last_year is some(last) {
+  claim result.first == options.first.year
+  claim if options.last?.year is some(last) {
     result.last == last
   } else {
     (result.last == 9999 or inputs.end_by(result.last - 1))
-      and (result.last == options.first_year or not inputs.end_by(result.last - 2))
+      and (result.last == options.first.year or not inputs.end_by(result.last - 2))
   }
 
-  last = options.last_year else (inputs.last_named_year() + 1).clamp(options.first_year, 9999)
-  Years { first: options.first_year, last }
+  last = options.last?.year else (inputs.last_named_year() + 1).clamp(options.first.year, 9999)
+  Years { first: options.first.year, last }
 }
 
 fn report(options: Options, inputs: Inputs) -> Text {
