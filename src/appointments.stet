@@ -54,6 +54,17 @@ spec fn starts_in_time(zone: CompiledZone, pin: Pin) -> Bool {
   if zone.late_start is some(start) { not pin.is_dated_by(calendar.year_of(start)) }
 }
 
+// True if, between its commas and line breaks, a cell has a pin and a zone of both editions.
+spec fn looks_like_row(cell: [u8], old_edition: Edition, new_edition: Edition) -> Bool {
+  pieces = cell.split_where(byte => byte is ',' | '\n' | '\r')
+  (any piece in pieces {
+    piece.trim().equals_no_case_ascii("wall") or piece.trim().equals_no_case_ascii("instant")
+  })
+    and any piece in pieces {
+      any name, _ in old_edition.zones { name == piece.trim() and new_edition.zones.has(name) }
+    }
+}
+
 spec fn is_good(row: Row, old_edition: Edition, new_edition: Edition, horizon: Year?) -> Bool {
   not row.id.is_blank()
     and stated_pin(row) is some(pin)
@@ -273,6 +284,15 @@ pub fn assess_all(
   claim if succeeds {
     every i, appointment in result.appointments {
       if appointment.kind is :single { not sheets.hides_rule_in_row(text, i) }
+    }
+  }
+
+  // No row is lost inside another's quotes, or the header's.
+  claim if succeeds {
+    every cell: List<u8> {
+      if sheets.has_cell(text, cell) and sheets.has_several_lines(cell) {
+        not looks_like_row(cell, old_edition, new_edition)
+      }
     }
   }
 

@@ -410,3 +410,69 @@ test "a single appointment is refused just for the first ignored cell with a rul
     expect found.is_empty()
   }
 }
+
+const swallowed =
+  "a quote may have swallowed a row, since a cell of several lines has a pin and a zone in it"
+
+type Ranks = [u8; 6]
+type ColumnIndex = Int where 0 <= it < 6
+type LineIndex = Int where 0 <= it <= 2
+type Distance = Int where 1 <= it <= 2
+
+test "a pair of ditto marks is refused at the first, in any column and any order of columns" (
+  ranks: Ranks,
+  column: ColumnIndex,
+  first: LineIndex,
+  distance: Distance,
+  is_series: Bool,
+  is_cr_lf: Bool,
+) {
+  repeat = if is_series { "FREQ=DAILY;COUNT=2" } else { "" }
+  wall: List<Text> = ["a", "A", "Wall", "2028-01-01 10:00", repeat, "Room 4"]
+  instant: List<Text> = ["b", " A ", " instant", "2028-01-01T10:00Z", repeat, ""]
+  var rows: List<List<Text>> = [
+    ["id", "zone", "pin", "time", "repeat", "room"],
+    wall,
+    instant,
+    wall,
+    instant,
+  ]
+  rows[first][column] = "\""
+  rows[first + distance][column] = "\""
+
+  order = List.filled_by(6, index => index).sorted_by(index => ranks[index])
+  lines = rows.map(row => order.map(index => row[index]).join(","))
+  found = refusals(lines.join(if is_cr_lf { "\r\n" } else { "\n" }))
+  expect found.size > 0 and found[0].starts_with("{first + 1}: ")
+  if column == 5 or column == 0 and first > 0 { expect found == ["{first + 1}: {swallowed}"] }
+}
+
+table Piece | written: Str | is_pin: Bool = false {
+  wall      | " wall"      | true
+  instant   | "INSTANT\t"  | true
+  prose     | "wall A"
+  zone      | " A "
+  lowercase | "a"
+  only_old  | "Gone"
+  only_new  | "Added"
+}
+
+table Separator | written: Str {
+  comma         | ","
+  lf            | "\n"
+  cr_lf         | "\r\n"
+  cr            | "\r"
+}
+
+type Pieces = List<(Piece, Separator)> where it.size <= 5
+
+test "a cell is taken for a row just if it has several lines, a pin and a shared zone" (
+  pieces: Pieces,
+) {
+  cell = pieces.map(((piece, separator)) => piece.written + separator.written).join("")
+  is_bad = pieces.any(one => one.1 is not :comma)
+    and pieces.any(one => one.0.is_pin)
+    and pieces.any(one => one.0 is :zone)
+  expect refusals("id,zone,pin,time,notes\na,A,wall,2028-01-01 10:00,\"{cell}\"\n")
+    == if is_bad { ["2: {swallowed}"] } else { [] }
+}

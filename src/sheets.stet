@@ -33,6 +33,15 @@ spec fn filled_records(text: [u8]) -> List<List<List<u8>>> {
   csv.table_of(text, ',').filter(record => is_filled(record))
 }
 
+// True if `text` has this cell anywhere, even in its header.
+pub spec fn has_cell(text: [u8], cell: [u8]) -> Bool {
+  any record in filled_records(csv.without_bom(text, true)) {
+    any value in record { value == cell }
+  }
+}
+
+pub spec fn has_several_lines(cell: [u8]) -> Bool { cell.has('\n') or cell.has('\r') }
+
 spec fn is_csv(text: [u8]) -> Bool { csv.is_table(text, ',', system.no_limit) }
 
 // True if the heading at `index` reads as `column`, and no other does.
