@@ -67,6 +67,8 @@ None.
 - Every bad appointment row is named, up to the first mistake in the CSV itself.
 - A bad row is named by the line on which it starts. But a stray quote or CR, like a byte that isn't
   UTF-8, is named by its own line.
+- A line break in a cell is LF, CR LF or a lone CR. One at the very end still makes it a cell of
+  several lines. The pin and the zone of a swallowed row have to be in the same cell.
 - Appointments are reported in the file's order. Ids can't be blank, but may repeat. A row with only
   blank cells is skipped, even above the header. Every other row has to be as wide as the header.
 - Each of the four columns has to be there just once, and `repeat` and `except` once at most. Other

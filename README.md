@@ -113,6 +113,14 @@ probably a series under a heading such as `rrule`. The first such column is name
 `repeat`, with any cancelled days under `except`. Nothing else in an ignored cell is noticed: not
 "every Tuesday", nor cancelled days under `exdate`, nor `FREQ=` in a row that's a series already.
 
+CSV reads two stray quotes, such as ditto marks, as one cell that swallows the rows between them. So any
+cell of several lines is split at its commas and line breaks, and the pieces are trimmed. Its row is bad
+if one piece is a pin, in either case, and one is a zone that both editions have. That goes for the
+header too. A swallowed row isn't noticed if the cell lacks either piece, as it may if a zone is
+misspelled. A real note that has both is refused, unless it's put on one line.
+
+A bad row gets one message. A swallowed row is only blamed if nothing else is wrong, and `FREQ=` last.
+
 ## Series
 
 A row whose `repeat` cell isn't blank is a *series*, and its `time` is its first date. The cell holds
@@ -178,7 +186,8 @@ Three jobs are only tested, and the rules below depend on them:
   other file gets as far as the checks below.
 - **Putting the answers into words:** the column headings, the name of each verdict, how a time or an
   offset is written, the numbers and `+` in the `series` cell, the notes, the lines under each table
-  with their counts, and the error messages with their line and column numbers.
+  with their counts, and the error messages: their line and column numbers, and which of a row's
+  faults is named.
 
 **The clocks.** `src/rule_meaning.stet` spells out what the rules mean. It's proved that:
 - A zone that's accepted follows its own rules through 9999. Each change is made on the day that its
@@ -205,15 +214,17 @@ That a stretch isn't split for no reason is only tested.
 
 **The appointments.** It's proved that:
 - Unless the run is refused, every row that isn't all blank becomes one appointment, in the file's
-  order, and is judged by its own zone's rules.
+  order, and is judged by its own zone's rules. No cell of several lines, even in the header, then has
+  both a pin and a zone as described above.
 - A refusal names each bad row and no good one. If the CSV itself has a mistake, it's only tested that
   all the rows above the mistake are checked.
 - A single appointment with an id, a pin and its time, and a zone that both editions have is bad
-  exactly if its `except` cell isn't blank, an ignored cell contains `FREQ=`, or either edition of that
-  zone starts late in its year or after. So no instant at or before a late start gets a row, alone or
-  in a series.
-- A text with no bad row is refused only if it isn't CSV, if its header lacks one of the four columns
-  or repeats one that's used, or if a row that isn't all blank has more or fewer cells than the header.
+  exactly if its `except` cell isn't blank, an ignored cell contains `FREQ=`, a cell may have swallowed
+  a row, or either edition of that zone starts late in its year or after. So no instant at or before a
+  late start gets a row, alone or in a series.
+- A text with no bad row is refused only if it isn't CSV, if its header lacks one of the four columns,
+  repeats one that's used or may have swallowed a row, or if a row that isn't all blank has more or
+  fewer cells than the header.
 - A wall appointment gets every instant at which the clock shows its time, and no other. It's called
   impossible exactly if the new edition has none, and newly ambiguous as defined above.
 - An instant appointment keeps its instant, and is shifted exactly if the offsets differ there.
@@ -229,7 +240,7 @@ a repeat rule means. It's proved that:
   horizon. They begin with its first date, and are in order, with none twice.
 - A series whose rule is read, and whose id, zone, pin and time are good, is refused exactly if its
   first date doesn't fit `BYDAY` or is after `UNTIL`, if it has more than 10,000 dates, if it's open
-  with no horizon, or if an item in `except` isn't a day.
+  with no horizon, if an item in `except` isn't a day, or if a cell may have swallowed a row.
 - A date is cancelled exactly if `except` lists its day on the series' clock. It then gets no row, and
   changes no other date's time, place or verdict.
 - Each date that's left gets the verdict that it would get alone. Each of those that isn't unchanged

@@ -65,6 +65,10 @@ spec fn looks_like_row(cell: [u8], old_edition: Edition, new_edition: Edition) -
     }
 }
 
+spec fn swallows_row(cells: [Text], old_edition: Edition, new_edition: Edition) -> Bool {
+  any cell in cells { looks_like_row(cell, old_edition, new_edition) }
+}
+
 spec fn is_good(row: Row, old_edition: Edition, new_edition: Edition, horizon: Year?) -> Bool {
   not row.id.is_blank()
     and stated_pin(row) is some(pin)
@@ -72,6 +76,7 @@ spec fn is_good(row: Row, old_edition: Edition, new_edition: Edition, horizon: Y
     and new_edition.zones.get(row.zone.trim()) is some(new_zone)
     and starts_in_time(old_zone, pin)
     and starts_in_time(new_zone, pin)
+    and not swallows_row(row.multiline_cells, old_edition, new_edition)
     and if row.repeat.is_blank() {
       row.except.is_blank() and row.hidden_rule is none
     } else {
@@ -172,6 +177,31 @@ fn check_start(row: Row, pin: Pin, zone: CompiledZone, edition_name: Str) {
   }
 }
 
+fn names_pin(piece: [u8]) -> Bool {
+  piece.trim().equals_no_case_ascii("wall") or piece.trim().equals_no_case_ascii("instant")
+}
+
+fn names_zone(piece: [u8], old_edition: Edition, new_edition: Edition) -> Bool {
+  piece.trim().utf8() is some(name) and old_edition.zones.has(name) and new_edition.zones.has(name)
+}
+
+// CSV reads two ditto marks as the quotes around one cell, which then has the rows between them.
+fn check_quotes(line: Int, multiline_cells: [Text], old_edition: Edition, new_edition: Edition) {
+  claim fails == swallows_row(multiline_cells, old_edition, new_edition)
+  claim if fails problem { problem.line == line }
+
+  for cell in multiline_cells {
+    pieces = cell.bytes.split_where(byte => byte is ',' | '\n' | '\r')
+    if pieces.any(names_pin) and pieces.any(piece => names_zone(piece, old_edition, new_edition)) {
+      fail Problem {
+        line,
+        message: "a quote may have swallowed a row, since a cell of several lines has a pin and a "
+          + "zone in it",
+      }
+    }
+  }
+}
+
 fn assess_row(row: Row, old_edition: Edition, new_edition: Edition, horizon: Year?) -> Appointment {
   claim succeeds == is_good(row, old_edition, new_edition, horizon)
   claim if succeeds { result.is_from(row, old_edition, new_edition, horizon) }
@@ -222,6 +252,7 @@ fn assess_row(row: Row, old_edition: Edition, new_edition: Edition, horizon: Yea
       fail problem_at(row, "\"except\" has to be blank for a single appointment")
     }
 
+    check_quotes(row.line, row.multiline_cells, old_edition, new_edition)
     if row.hidden_rule is some(column) {
       fail problem_at(
         row,
@@ -244,6 +275,7 @@ fn assess_row(row: Row, old_edition: Edition, new_edition: Edition, horizon: Yea
   }
 
   cancelled_days = cancellations.read(row.except) catch bad { fail problem_at(row, bad.message) }
+  check_quotes(row.line, row.multiline_cells, old_edition, new_edition)
   cancelled = stated.dates_on(cancelled_days)
   Appointment {
     id,
@@ -268,7 +300,13 @@ pub fn assess_all(
 ) -> Bookings {
   spec file = sheets.read(text)
   spec bad_rows = file.rows.filter(row => not is_good(row, old_edition, new_edition, horizon))
-  claim succeeds == (file.mistake is none and bad_rows.is_empty())
+  spec bad_header = if swallows_row(file.header.multiline_cells, old_edition, new_edition) {
+    [file.header.line]
+  } else {
+    []
+  }
+
+  claim succeeds == (file.mistake is none and bad_header.is_empty() and bad_rows.is_empty())
 
   // Every row of the file is one appointment.
   claim if succeeds {
@@ -294,22 +332,32 @@ pub fn assess_all(
         not looks_like_row(cell, old_edition, new_edition)
       }
     }
+  } by {
+    sheets.keeps_multiline_cell(file, text, cell)
   }
 
   // A refusal names each bad row and no good one, and then any mistake in the CSV.
   claim if fails refusal {
     refusal.problems.map(problem => problem.line)
-      == bad_rows.map(row => row.line)
+      == bad_header
+        + bad_rows.map(row => row.line)
         + if file.mistake is some(mistake) { [mistake.line] } else { [] }
   }
 
   sheet = sheets.read(text)
   var appointments = List<Appointment>(), problems = List<Problem>()
+  check_quotes(
+    sheet.header.line, sheet.header.multiline_cells, old_edition, new_edition,
+  ) catch problem {
+    problems.push(problem)
+  }
+
   for done, row in sheet.rows {
     invariant problems.map(problem => problem.line)
-      == sheet.rows[..done]
-        .filter(one => not is_good(one, old_edition, new_edition, horizon))
-        .map(one => one.line)
+      == bad_header
+        + sheet.rows[..done]
+          .filter(one => not is_good(one, old_edition, new_edition, horizon))
+          .map(one => one.line)
     invariant if problems.is_empty() {
       appointments.size == done and every i in 0..done {
         appointments[i].is_from(sheet.rows[i], old_edition, new_edition, horizon)

@@ -444,7 +444,16 @@ test "a pair of ditto marks is refused at the first, in any column and any order
   lines = rows.map(row => order.map(index => row[index]).join(","))
   found = refusals(lines.join(if is_cr_lf { "\r\n" } else { "\n" }))
   expect found.size > 0 and found[0].starts_with("{first + 1}: ")
-  if column == 5 or column == 0 and first > 0 { expect found == ["{first + 1}: {swallowed}"] }
+
+  // The start of one line is joined to the end of another, which may be wrong in other ways too.
+  start = order[..order.find(column) else panic("it's a column")]
+  is_otherwise_good = if first == 0 {
+    column == 5 and [0, 1, 2, 3].all(index => start.has(index))
+  } else {
+    column is 0 | 5 and (distance == 2 or start.has(2) == start.has(3))
+  }
+
+  if is_otherwise_good { expect found == ["{first + 1}: {swallowed}"] }
 }
 
 table Piece | written: Str | is_pin: Bool = false {
@@ -475,4 +484,38 @@ test "a cell is taken for a row just if it has several lines, a pin and a shared
     and pieces.any(one => one.0 is :zone)
   expect refusals("id,zone,pin,time,notes\na,A,wall,2028-01-01 10:00,\"{cell}\"\n")
     == if is_bad { ["2: {swallowed}"] } else { [] }
+}
+
+test "a row gets the message that it would anyway, or else a swallowed row's, or else a rule's" {
+  both = "\"wall\nA\",FREQ=DAILY"
+  text = """
+    id,zone,pin,time,repeat,except,notes,rrule
+    ,A,wall,2028-01-01 10:00,,,{both}
+    a,A,wall,2028-01-01 10:00,,2028-01-01,{both}
+    b,A,wall,2028-01-01 10:00,FREQ=DAILY;COUNT=2,x,{both}
+    c,A,wall,2028-01-01 10:00,,,{both}
+    d,A,wall,2028-01-01 10:00,FREQ=DAILY;COUNT=2,,{both}
+    e,A,wall,2028-01-01 10:00,,2028-01-01,,FREQ=DAILY
+    good,A,wall,2028-01-01 10:00,,,"wall\nB","A\nfloor"
+    f,A,wall,2028-01-01 10:00,,,{both},x
+    """
+  expect refusals(text) == [
+    "2: the id is blank",
+    `4: "except" has to be blank for a single appointment`,
+    `6: expected a day such as 2028-03-14 in "except", but found "x"`,
+    "8: {swallowed}",
+    "10: {swallowed}",
+    `12: "except" has to be blank for a single appointment`,
+    "16: {csv.ErrorKind.wrong_cell_count.message()}",
+  ]
+}
+
+test "a header that swallows a row is named, and so are the bad rows under it" {
+  text = """
+
+    id,zone,pin,time,"room
+    a,A,wall,2028-01-01 10:00,"
+    ,A,wall,2028-01-01 10:00,
+    """
+  expect refusals(text) == ["2: {swallowed}", "4: the id is blank"]
 }

@@ -16,11 +16,14 @@ pub data Row {
   time: Text,
   repeat: Text,
   except: Text,
-  hidden_rule: Column?,  // the first other column whose cell has "FREQ=" in it
+  hidden_rule: Column?,         // the first other column whose cell has "FREQ=" in it
+  multiline_cells: List<Text>,  // from any column
 }
 
+pub data Header { line: Int = 1, multiline_cells: List<Text> = [] }
+
 // Nothing is read past a mistake in the header or in the CSV itself, such as a stray quote.
-pub data Sheet { rows: List<Row>, has_repeats: Bool, mistake: Problem? }
+pub data Sheet { header: Header, rows: List<Row>, has_repeats: Bool, mistake: Problem? }
 
 spec fn is_filled(record: [List<u8>]) -> Bool {
   any value in record {
@@ -115,6 +118,19 @@ pub spec fn hides_rule_in_row(text: [u8], index: Int) -> Bool {
   0 <= index < records.size - 1 and hides_rule(records[0], records[index + 1])
 }
 
+// True if `kept` has just those cells of the record that have several lines.
+spec fn are_multiline(kept: [Text], record: [List<u8>]) -> Bool {
+  opaque
+  (every cell in record {
+    if has_several_lines(cell) {
+      any one in kept { one == cell }
+    }
+  })
+    and every one in kept {
+      has_several_lines(one) and any cell in record { one == cell }
+    }
+}
+
 spec fn is_copy(row: Row, header: [List<u8>], record: [List<u8>]) -> Bool {
   is_under(row.id, "id", header, record)
     and is_under(row.zone, "zone", header, record)
@@ -123,6 +139,7 @@ spec fn is_copy(row: Row, header: [List<u8>], record: [List<u8>]) -> Bool {
     and is_under_optional(row.repeat, "repeat", header, record)
     and is_under_optional(row.except, "except", header, record)
     and (row.hidden_rule is not none) == hides_rule(header, record)
+    and are_multiline(row.multiline_cells, record)
 }
 
 // True if `rows` leaves out nothing that's under the header of `text`, and keeps its order.
@@ -130,6 +147,27 @@ pub spec fn has_every_row(rows: [Row], text: [u8]) -> Bool {
   records = filled_records(csv.without_bom(text, true))
   records.size == rows.size + 1
     and every i in 0..rows.size { is_copy(rows[i], records[0], records[i + 1]) }
+}
+
+pub spec fn has_header(header: Header, text: [u8]) -> Bool {
+  records = filled_records(csv.without_bom(text, true))
+  records.size > 0 and are_multiline(header.multiline_cells, records[0])
+}
+
+// Wherever a cell of several lines stands, the sheet has it.
+pub proof fn keeps_multiline_cell(sheet: Sheet, text: [u8], cell: [u8]) {
+  require has_header(sheet.header, text) and has_every_row(sheet.rows, text)
+  require has_cell(text, cell) and has_several_lines(cell)
+
+  claim (any kept in sheet.header.multiline_cells { kept == cell }) or any row in sheet.rows {
+    any kept in row.multiline_cells { kept == cell }
+  }
+
+  records = filled_records(csv.without_bom(text, true))
+  at = records.find_where(record => any value in record { value == cell }) else return
+  if at > 0 {
+    prove are_multiline(sheet.rows[at - 1].multiline_cells, records[at])
+  }
 }
 
 // Moves to the next row that isn't all blank, such as the rows of commas that spreadsheets leave.
@@ -218,13 +256,21 @@ fn find_hidden_rule(header: [Text], ignored: [Int], cells: [Text]) -> Column? {
   Column { number: index + 1, heading: header[index].trim() }
 }
 
+fn multiline(cells: [Text]) -> List<Text> {
+  claim are_multiline(result, cells)
+
+  cells.filter(cell => cell.has('\n') or cell.has('\r'))
+}
+
 pub fn read(text: Str) -> Sheet {
   claim (result.mistake is none) == is_sound(csv.without_bom(text, true))
   claim if result.mistake is none { has_every_row(result.rows, text) }
   claim if result.mistake is none { result.has_repeats == has_repeat_column(text) }
+  claim if result.mistake is none { has_header(result.header, text) }
 
   // A named reader won't do, since it judges the columns and the rows that are to be ignored.
   var reader = csv.reader(text, ','), rows = List<Row>(), has_repeats = false
+  var top = Header {}
   {
     header: List<Text> = if next_filled(edit reader) { copy reader.row } else { [] }
     id = find_column(header, "id", reader.line)
@@ -235,6 +281,7 @@ pub fn read(text: Str) -> Sheet {
     except = find_optional_column(header, "except", reader.line)
     ignored = ignored_columns(header)
     has_repeats = repeat is not none
+    top = Header { line: reader.line, multiline_cells: multiline(header) }
 
     spec records = filled_records(csv.without_bom(text, true))
     while next_filled(edit reader) {
@@ -257,11 +304,12 @@ pub fn read(text: Str) -> Sheet {
         repeat: if repeat is some(index) { cells[index] } else { "" },
         except: if except is some(index) { cells[index] } else { "" },
         hidden_rule: find_hidden_rule(header, ignored, cells),
+        multiline_cells: multiline(cells),
       })
     }
   } catch mistake {
-    return Sheet { rows, has_repeats, mistake }
+    return Sheet { header: top, rows, has_repeats, mistake }
   }
 
-  Sheet { rows, has_repeats, mistake: none }
+  Sheet { header: top, rows, has_repeats, mistake: none }
 }
