@@ -1122,3 +1122,35 @@ test "notes that only look a little like a row or a series are still ignored" wi
     expect run_command("old new booked --csv") == CommandResult { exit_code: 1, stdout: expected }
   })
 }
+
+test "an instant UNTIL keeps a date that either clock has reached, even if it's then put back"
+    with scenarios {
+  booked = """
+    id,zone,pin,time,repeat
+    a,America/New_York,wall,2028-10-22 01:30,FREQ=WEEKLY;INTERVAL=2;UNTIL=20281105T052959Z
+    b,America/New_York,wall,2028-10-22 01:30,FREQ=WEEKLY;INTERVAL=2;UNTIL=20281105T053000Z
+    c,America/New_York,wall,2028-10-22 01:30,FREQ=WEEKLY;INTERVAL=2;UNTIL=20281105T055959Z
+    d,America/New_York,wall,2028-10-22 01:30,FREQ=WEEKLY;INTERVAL=2;UNTIL=20281105T060000Z
+    e,America/New_York,wall,2028-11-05 01:30,FREQ=WEEKLY;INTERVAL=2;UNTIL=20281105T060000Z
+    f,America/New_York,wall,2028-03-05 02:30,FREQ=WEEKLY;UNTIL=20280312T065959Z
+    g,America/New_York,wall,2028-03-05 02:30,FREQ=WEEKLY;UNTIL=20280312T070000Z
+
+    """
+  repeated = "newly ambiguous,2028-11-05T06:30:00Z,2028-11-05T05:30:00Z or 2028-11-05T06:30:00Z,"
+    + "the clock repeats this time"
+  expected = """
+    id,zone,pin,time,series,verdict,old,new,note
+    a,America/New_York,wall,2028-10-22T01:30:00,1 of 1,unchanged,2028-10-22T05:30:00Z,2028-10-22T05:30:00Z,
+    b,America/New_York,wall,2028-11-05T01:30:00,2 of 2,{repeated}
+    c,America/New_York,wall,2028-11-05T01:30:00,2 of 2,{repeated}
+    d,America/New_York,wall,2028-11-05T01:30:00,2 of 2,{repeated}
+    e,America/New_York,wall,2028-11-05T01:30:00,1 of 1,{repeated}
+    f,America/New_York,wall,2028-03-05T02:30:00,1 of 1,unchanged,2028-03-05T07:30:00Z,2028-03-05T07:30:00Z,
+    g,America/New_York,wall,2028-03-12T02:30:00,2 of 2,now impossible,2028-03-12T07:30:00Z,none,the clock skips this time
+
+    """
+  with_examples(() => {
+    write_file("booked", booked)
+    expect run_command("old new booked --csv") == CommandResult { exit_code: 1, stdout: expected }
+  })
+}
