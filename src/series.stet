@@ -111,6 +111,16 @@ fn end_of_year(year: time.Year) -> Int {
 fn Series.latest_time(self, old_zone: Timeline, new_zone: Timeline) -> Int {
   claim result == @deadline(old_zone, new_zone)
 
+  // A wall time is within an instant UNTIL exactly if either clock has reached it by then.
+  claim if @fixed_offset is none and @repeat.end is :until_utc(utc) {
+    every shown: Int {
+      (shown <= result)
+        == (shown <= last_second_of(9999)
+          and (old_zone.has_reached(shown, utc.seconds)
+            or new_zone.has_reached(shown, utc.seconds)))
+    }
+  }
+
   until = match @repeat.end {
     :endless | :count(_) => return end_of_year(last_year)
     :until(written) => written.seconds
@@ -188,4 +198,27 @@ pub fn Series.dates(
   }
 
   days.map(day => @date_on(day))
+}
+
+// Making an instant UNTIL later, short of 9999, never takes a date from a series. It can only get
+// the series refused by giving it too many.
+pub proof fn later_until_takes_no_date(
+  series: Series,
+  later: WallTime,
+  old_zone: Timeline,
+  new_zone: Timeline,
+  horizon: time.Year?,
+) {
+  spec longer = Series { ..series, repeat: Repeat { ..series.repeat, end: :until_utc(later) } }
+
+  require series.repeat.end is :until_utc(utc)
+    and utc.seconds <= later.seconds <= last_second_of(9998)
+
+  claim if series.dates(old_zone, new_zone, horizon) returns dates {
+    if longer.dates(old_zone, new_zone, horizon) returns more {
+      dates.is_prefix_of(more)
+    } else {
+      longer.days(old_zone, new_zone, horizon).size > 10_000
+    }
+  }
 }

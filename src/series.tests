@@ -1,3 +1,5 @@
+import ./small_zones { SmallZone, first_second, last_second }
+
 const hour = 3600
 
 // A zone at -05:00 that goes to -04:00 at this time in UTC.
@@ -93,4 +95,23 @@ test "a series may have 10,000 dates, and no more" {
   expect extent(first, none, ";UNTIL=20550519", none) == too_many
   expect extent(first, none, "", 2054) == "9862+ to 2054-12-31T09:00:00"
   expect extent(first, none, "", 2055) == too_many
+}
+
+type Second = Int where first_second <= it <= last_second
+
+test "a date is kept from the second at which either clock reaches it, and for good" (
+  old_zone: SmallZone,
+  new_zone: SmallZone,
+  shown: Second,
+  is_first_date: Bool,
+) {
+  first = WallTime { seconds: shown - if is_first_date { 0 } else { seconds_per_day } }
+  var is_reached = false
+  for until in (first_second - 10)..=(last_second + 10) {
+    if [old_zone, new_zone].any(zone => until + zone.offset(until) >= shown) { is_reached = true }
+    repeat = Repeat { frequency: :daily, end: :until_utc(WallTime { seconds: until }) }
+    series = Series { repeat, first, fixed_offset: none }
+    dates = series.dates(old_zone.timeline(), new_zone.timeline(), none) catch _ { [] }
+    expect dates.size == Int(not is_first_date) + Int(is_reached)
+  }
 }

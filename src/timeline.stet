@@ -62,6 +62,13 @@ pub spec fn Timeline.shows(self, wall: WallTime, instant: Int) -> Bool {
   instant + @offset_at(instant) == wall.seconds
 }
 
+// True if the clock has shown this time, or a later one, at or before `instant`.
+pub spec fn Timeline.has_reached(self, seconds: Int, instant: Int) -> Bool {
+  any earlier: Instant {
+    earlier <= instant and earlier + @offset_at(earlier) >= seconds
+  }
+}
+
 // Lists every time that the clock shows `wall`, earliest first. There's none if the clock skips
 // it, and more than one if the clock is put back over it.
 pub fn Timeline.at_wall_time(self, wall: WallTime) -> List<Occurrence> {
