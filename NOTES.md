@@ -26,6 +26,7 @@ None.
 14. A series whose dates are all cancelled keeps its one row, with no time.
 15. I get no report from rules with an idle line, and no other line is called idle.
 16. A row whose ignored cell holds a repeat rule is never judged as a single appointment.
+17. Making an instant `UNTIL` later, short of 9999, never takes a date from a series.
 
 ## Other rules that a user would notice
 - A time that's impossible in both editions is *now impossible*, with a note.

@@ -134,12 +134,16 @@ parts in any order, and perhaps `RRULE:` before them. Quote the cell if it has a
 | `WKST` | The day on which weeks begin, by default `MO` |
 | `BYDAY` | `MO,TH` if weekly, or `2TU,-1FR` if monthly (1 to 5, with or without `+`, or -1 for the last). Without it, the first date's weekday, day of the month, or month and day repeats |
 | `COUNT` | 1 to 10000 dates, including the first |
-| `UNTIL` | Instead of `COUNT`, and inclusive: `20281231` (that whole day) or `20281231T090000` on the series' clock, or the instant `20281231T140000Z`. A wall series reads that instant as local time, in whichever edition makes it later |
+| `UNTIL` | Instead of `COUNT`, and inclusive: `20281231` (that whole day) or `20281231T090000` on the series' clock, or the instant `20281231T140000Z` |
 
 A wall series repeats on its zone's clock, and an instant series on the fixed offset that its `time`
 is written with. A day that the calendar lacks, such as April 31, is passed over and not counted. A
 date that's named twice counts once, and so does a time that the clock skips or repeats. Dates stop
 with 9999 on the series' clock.
+
+A wall series' date, even its first, is within an instant `UNTIL` exactly if either edition's clock has
+shown its time, or a later one, at or before that instant. So a date may be kept though the other
+edition puts it after `UNTIL`. Making that instant later never takes a date away, until it reaches 9999.
 
 A series with no end, or with `UNTIL` written in 9999, is *open*. `--horizon YEAR` ends open series,
 and no others, with that year on their clocks. A first date after that year is still kept.
@@ -238,6 +242,9 @@ That a stretch isn't split for no reason is only tested.
 a repeat rule means. It's proved that:
 - A series has exactly the dates that its rule gives, on its own clock and up to its end or the
   horizon. They begin with its first date, and are in order, with none twice.
+- A wall time is within an instant `UNTIL` exactly if either clock has reached it by then. Making an
+  instant `UNTIL` later, short of 9999, keeps every date in its place, unless the series then has too
+  many and is refused.
 - A series whose rule is read, and whose id, zone, pin and time are good, is refused exactly if its
   first date doesn't fit `BYDAY` or is after `UNTIL`, if it has more than 10,000 dates, if it's open
   with no horizon, if an item in `except` isn't a day, or if a cell may have swallowed a row.

@@ -22,14 +22,15 @@ pub spec fn Series.has_no_real_end(self) -> Bool {
   }
 }
 
-// The latest time on the series' clock that UNTIL and the calendar allow.
+// The latest time on the series' clock that UNTIL and the calendar allow. `latest_time` claims what
+// that comes to for a wall series with an instant UNTIL.
 spec fn Series.deadline(self, old_zone: Timeline, new_zone: Timeline) -> Int {
   until = match @repeat.end {
     :endless | :count(_) => last_second_of(9999)
     :until(written) => written.seconds
     :until_utc(utc) => match @fixed_offset {
       some(offset) => utc.seconds + offset
-      none => utc.seconds + max(old_zone.offset_at(utc.seconds), new_zone.offset_at(utc.seconds))
+      none => max(old_zone.latest_shown(utc.seconds), new_zone.latest_shown(utc.seconds))
     }
   }
 
@@ -124,9 +125,9 @@ fn Series.latest_time(self, old_zone: Timeline, new_zone: Timeline) -> Int {
   until = match @repeat.end {
     :endless | :count(_) => return end_of_year(last_year)
     :until(written) => written.seconds
-    :until_utc(WallTime { seconds: instant }) => {
-      later = max(old_zone.at_instant(instant).offset, new_zone.at_instant(instant).offset)
-      instant + if @fixed_offset is some(offset) { offset } else { later }
+    :until_utc(WallTime { seconds: instant }) => match @fixed_offset {
+      some(offset) => instant + offset
+      none => max(old_zone.latest_shown(instant), new_zone.latest_shown(instant))
     }
   }
 
@@ -220,5 +221,21 @@ pub proof fn later_until_takes_no_date(
     } else {
       longer.days(old_zone, new_zone, horizon).size > 10_000
     }
+  }
+
+  if series.dates(old_zone, new_zone, horizon) returns _ {
+    early = series.deadline(old_zone, new_zone)
+    late = longer.deadline(old_zone, new_zone)
+    prove early <= late
+    first = series.first.seconds.floor_div(86_400)
+    series_days.end_only_cuts_short(
+      series.repeat,
+      longer.repeat,
+      first,
+      first + (early - series.first.seconds) / 86_400 + 1,
+      first + (late - series.first.seconds) / 86_400 + 1,
+    )
+    prove series.days(old_zone, new_zone, horizon)
+      .is_prefix_of(longer.days(old_zone, new_zone, horizon))
   }
 }

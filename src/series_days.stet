@@ -72,6 +72,22 @@ proof fn later_days_come_after(repeat: Repeat, first: Int, early: Int, late: Int
   if early < late { later_days_come_after(repeat, first, early, late - 1) }
 }
 
+// Two rules that differ only in how they end give the same days, as far as the shorter goes.
+pub proof fn end_only_cuts_short(short: Repeat, long: Repeat, first: Int, early: Int, late: Int) {
+  require long == Repeat { ..short, end: long.end } and early <= late
+
+  claim given_before(short, first, early).is_prefix_of(given_before(long, first, late))
+  claim if early == late {
+    given_before(short, first, early) == given_before(long, first, late)
+  }
+
+  decreases late - first
+
+  if first < late {
+    end_only_cuts_short(short, long, first, min(early, late - 1), late - 1)
+  }
+}
+
 // Nothing is lost by jumping from the end of one of the rule's periods to the start of its next.
 proof fn skips_nothing(repeat: Repeat, first: Int, period: Int, end: Int, next: Int) {
   spec passed = period - period_holding(repeat, first)

@@ -69,6 +69,28 @@ pub spec fn Timeline.has_reached(self, seconds: Int, instant: Int) -> Bool {
   }
 }
 
+// The latest time that the clock has shown at or before `instant`. That's later than what it shows
+// then, if it has just been put back.
+pub fn Timeline.latest_shown(self, instant: Instant) -> Int {
+  claim every seconds: Int { (seconds <= result) == @has_reached(seconds, instant) }
+
+  // No two offsets are far enough apart for an earlier second to matter.
+  var start = instant - 2 * max_offset
+  var latest = instant + @at_instant(instant).offset
+  while start < instant {
+    invariant @has_reached(latest, instant) and latest >= instant + @offset_at(instant)
+    invariant every earlier: Instant {
+      if earlier < start { earlier + @offset_at(earlier) <= latest }
+    }
+
+    span = @span(start, instant)
+    latest = max(latest, span.end - 1 + span.offset)
+    start = span.end
+  }
+
+  latest
+}
+
 // Lists every time that the clock shows `wall`, earliest first. There's none if the clock skips
 // it, and more than one if the clock is put back over it.
 pub fn Timeline.at_wall_time(self, wall: WallTime) -> List<Occurrence> {

@@ -36,3 +36,10 @@ test "both lookups agree with a model at every second" (zone: SmallZone) {
     expect instants_at(timeline, second) == zone.instants_showing(second)
   }
 }
+
+test "a time is remembered for as long as the largest offsets keep the clock behind it" {
+  var timeline = Timeline(max_offset)
+  timeline.change(0, -max_offset)
+  expect timeline.latest_shown(each(-1, 0, 2 * max_offset - 1)) == max_offset - 1
+  expect timeline.latest_shown(2 * max_offset) == max_offset
+}
