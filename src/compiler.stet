@@ -274,11 +274,12 @@ pub fn compile(zone: ZoneRules) -> CompiledZone {
       late_start is none
     }
 
-    // A line is idle until one of its changes has an effect.
+    // Each change is taken the first time that it's made.
     invariant every change: Change {
       if is_pending(change, queues) { not history.is_made(change, now) }
     }
 
+    // A line is idle until one of its changes has an effect.
     invariant history.leaves_idle(idle_lines, zone.rules, late_start, now)
 
     if previous is some(jump) and step.at <= jump.at {

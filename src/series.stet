@@ -235,7 +235,5 @@ pub proof fn later_until_takes_no_date(
       first + (early - series.first.seconds) / 86_400 + 1,
       first + (late - series.first.seconds) / 86_400 + 1,
     )
-    prove series.days(old_zone, new_zone, horizon)
-      .is_prefix_of(longer.days(old_zone, new_zone, horizon))
   }
 }

@@ -162,12 +162,6 @@ pub proof fn keeps_multiline_cell(sheet: Sheet, text: [u8], cell: [u8]) {
   claim (any kept in sheet.header.multiline_cells { kept == cell }) or any row in sheet.rows {
     any kept in row.multiline_cells { kept == cell }
   }
-
-  records = filled_records(csv.without_bom(text, true))
-  at = records.find_where(record => any value in record { value == cell }) else return
-  if at > 0 {
-    prove are_multiline(sheet.rows[at - 1].multiline_cells, records[at])
-  }
 }
 
 // Moves to the next row that isn't all blank, such as the rows of commas that spreadsheets leave.

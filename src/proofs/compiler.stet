@@ -40,6 +40,7 @@ spec fn History.leaves_idle(
   }
 }
 
+// A step leaves the past alone, so the only new effects are those of its own changes.
 proof fn idle_after_step(
   history: History,
   now: Int,
@@ -107,6 +108,7 @@ proof fn idle_after_step(
   }
 }
 
+// Once every change has been made, none can have an effect later.
 proof fn idle_at_end(
   history: History,
   now: Int,
