@@ -45,6 +45,15 @@ test "$code" = 2
 test ! -s out
 test "$(grep -c 'expected the pin' err)" = 200000
 
+# Every other pair of rows is joined by ditto marks, and the rest have a rule under another heading.
+awk '{ print $0 "," (NR == 1 ? "rrule" : NR % 4 < 2 ? "\"" : "FREQ=DAILY") }' booked > bad
+code=0
+"$PROGRAM" old new bad > out 2> err || code=$?
+test "$code" = 2
+test ! -s out
+test "$(grep -c 'may have swallowed a row' err)" = 50000
+test "$(grep -c '("rrule") is ignored' err)" = 100000
+
 # A series of the greatest length in each zone. Every one meets the new gap in each of its 28 years.
 awk 'BEGIN {
   print "id,zone,pin,time,repeat"
