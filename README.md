@@ -110,7 +110,7 @@ the summary and the exit code.
 
 A single appointment is a bad row if an ignored cell contains `FREQ=`, in any mix of cases, since it's
 probably a series under a heading such as `rrule`. The first such column is named. Remove it or head it
-`repeat`, with any cancelled days under `except`. Nothing else in an ignored cell is noticed: not
+`repeat`, with any cancelled days under `except`. Nothing else about a series is noticed there: not
 "every Tuesday", nor cancelled days under `exdate`, nor `FREQ=` in a row that's a series already.
 
 CSV reads two stray quotes, such as ditto marks, as one cell that swallows the rows between them. So any

@@ -1,5 +1,8 @@
 # Reviews
 
+The owner has since settled gaps 1, 2, 3, 9, 11 and 12, and README.md has their rules and limits. The
+others stay as they are.
+
 ## 2027-01-06, at c97f626
 **No bug found.**
 
