@@ -448,7 +448,7 @@ test "a pair of ditto marks is refused at the first, in any column and any order
   // The start of one line is joined to the end of another, which may be wrong in other ways too.
   start = order[..order.find(column) else panic("it's a column")]
   is_otherwise_good = if first == 0 {
-    column == 5 and [0, 1, 2, 3].all(index => start.has(index))
+    column == 5 and [0, 1, 2, 3].all(index => start.has(index)) and (start.has(4) or not is_series)
   } else {
     column is 0 | 5 and (distance == 2 or start.has(2) == start.has(3))
   }
