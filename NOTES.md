@@ -10,23 +10,20 @@ None.
 4. An impossible time is never repaired, and nobody picks one reading of an ambiguous time for me.
 5. If I'm told that an appointment is unchanged, neither its instant nor its local time has moved.
 6. Every single appointment is reported once, and every series is reported, or else the run is
-   refused and I'm told which row is wrong.
+   refused and I'm told which row is wrong. A series whose dates are all cancelled keeps one row,
+   with no time.
 7. The clocks change on the day and at the time that the rules say.
 8. An appointment in 9999 never lengthens the list of stretches, and its verdict is as true as any
    other's.
 9. An appointment gets no verdict if either edition of its zone starts late in its year or after, and
    no other is refused for starting late.
-10. A series has exactly the dates that its rule gives, and each that isn't cancelled gets the verdict
-    that it would get alone.
-11. Every date that's neither cancelled nor unchanged is reported once. A series is called unchanged
-    only if it has no such date. An open series' dates end with `--horizon`, and the report marks it
-    as open.
-12. I'm never told that a cancelled date moves.
-13. Cancelling a date changes no other date's time, place or verdict.
-14. A series whose dates are all cancelled keeps its one row, with no time.
-15. I get no report from rules with an idle line, and no other line is called idle.
-16. A row whose ignored cell holds a repeat rule is never judged as a single appointment.
-17. Making an instant `UNTIL` later, short of 9999, never takes a date from a series.
+10. A series has exactly the dates that its rule gives. If it's open, they end with `--horizon`, and
+    the report marks it as open. I'm never told that a cancelled date moves. Every other date keeps
+    its time and place, gets the verdict that it would get alone, and is reported once unless it's
+    unchanged. The series is called unchanged only if all of those are.
+11. I get no report from rules with an idle line, and no other line is called idle.
+12. A row whose ignored cell holds a repeat rule is never judged as a single appointment.
+13. Making an instant `UNTIL` later, short of 9999, never takes a date from a series.
 
 ## Other rules that a user would notice
 - A time that's impossible in both editions is *now impossible*, with a note.
