@@ -1154,3 +1154,195 @@ test "an instant UNTIL keeps a date that either clock has reached, even if it's 
     expect run_command("old new booked --csv") == CommandResult { exit_code: 1, stdout: expected }
   })
 }
+
+test "--tables lists just the chosen years, with no transition where summer time becomes the base"
+    with scenarios {
+  yearly = """
+    zone Example/City
+      base +01:00
+      save +01:00 on the last Sunday in March at 01:00 utc from 2020
+      save +00:00 on the last Sunday in October at 02:00 standard from 2020
+
+    """
+  permanent = """
+    zone Example/City
+      base +01:00
+      save +01:00 on the last Sunday in March at 01:00 utc from 2020 through 2029
+      save +00:00 on the last Sunday in October at 03:00 from 2020 through 2029
+      base +02:00 on October 28 at 03:00 in 2029
+
+    """
+  expected = """
+    Transitions in the old edition, through 2030
+    zone          from                  offset  clock before         clock after
+    Example/City  at first              +01:00
+    Example/City  2029-03-25T01:00:00Z  +02:00  2029-03-25T02:00:00  2029-03-25T03:00:00
+    Example/City  2029-10-28T01:00:00Z  +01:00  2029-10-28T03:00:00  2029-10-28T02:00:00
+    Example/City  2030-03-31T01:00:00Z  +02:00  2030-03-31T02:00:00  2030-03-31T03:00:00
+    Example/City  2030-10-27T01:00:00Z  +01:00  2030-10-27T03:00:00  2030-10-27T02:00:00
+
+    Transitions in the new edition, through 2030
+    zone          from                  offset  clock before         clock after
+    Example/City  at first              +01:00
+    Example/City  2029-03-25T01:00:00Z  +02:00  2029-03-25T02:00:00  2029-03-25T03:00:00
+
+    Stretches where the editions disagree
+    zone          from                  until                 old     new
+    Example/City  2029-10-28T01:00:00Z  2030-03-31T01:00:00Z  +01:00  +02:00
+    Example/City  2030-10-27T01:00:00Z  2031-03-30T01:00:00Z  +01:00  +02:00
+    Example/City has 7,969 more stretches after 2030, from 2031-10-26T01:00:00Z.
+
+    """
+  with_examples(() => {
+    write_file("old", yearly)
+    write_file("new", permanent)
+    expect run_command("old new --tables --from 2029 --through 2030")
+      == CommandResult { stdout: expected }
+  })
+}
+
+test "zones come in the old edition's order, and those that one edition lacks are named"
+    with scenarios {
+  expected = """
+    Stretches where the editions disagree
+    zone              from                  until                 old        new
+    Africa/Monrovia   the start of 0000     the end of 9999       -00:44:30  +00:00
+    America/New_York  2029-03-11T07:00:00Z  2029-04-01T07:00:00Z  -05:00     -04:00
+    America/New_York  2029-10-28T06:00:00Z  2029-11-04T06:00:00Z  -05:00     -04:00
+    Gone is only in the old edition, so it wasn't compared.
+    America/New_York has 2 more stretches before 2029.
+    America/New_York has 15,940 more stretches after 2029, from 2030-03-10T07:00:00Z.
+    Added is only in the new edition, so it wasn't compared.
+
+    """
+  with_examples(() => {
+    write_file("old", concat([
+      "zone Gone\n  base +00:00\nzone Africa/Monrovia\n  base -00:44:30\n",
+      old_rules,
+    ]))
+    write_file("new", concat([
+      new_rules,
+      "zone Added\n  base +00:00\nzone Africa/Monrovia\n  base +00:00\n",
+    ]))
+    expect run_command("old new --from 2029") == CommandResult { stdout: expected }
+  })
+}
+
+test "a note says if a time was already impossible or ambiguous" with scenarios {
+  isle = """
+    zone Isle
+      base +00:00
+      save +01:00 on March 26 at 02:00 in 2028
+      save +00:00 on October 29 at 02:00 in 2028
+
+    """
+  booked = """
+    id,zone,pin,time
+    a,Isle,wall,2028-03-26 02:15
+    b,Isle,wall,2028-03-26 02:30
+    c,Isle,wall,2028-10-29 01:15
+    d,Isle,wall,2028-10-29 01:30
+    e,Isle,instant,2028-10-29T01:15Z
+
+    """
+  expected = """
+    id,zone,pin,time,verdict,old,new,note
+    a,Isle,wall,2028-03-26T02:15:00,now impossible,none,none,was already impossible
+    b,Isle,wall,2028-03-26T02:30:00,shifted,none,2028-03-26T02:00:00Z,was impossible
+    c,Isle,wall,2028-10-29T01:15:00,shifted,2028-10-29T00:15:00Z or 2028-10-29T01:15:00Z,2028-10-29T00:45:00Z,was ambiguous
+    d,Isle,wall,2028-10-29T01:30:00,shifted,2028-10-29T00:30:00Z or 2028-10-29T01:30:00Z,2028-10-29T01:00:00Z or 2028-10-29T01:30:00Z,still ambiguous
+    e,Isle,instant,2028-10-29T01:15:00Z,shifted,2028-10-29T01:15:00+00:00,2028-10-29T01:45:00+00:30,30m later on the clock
+
+    """
+  with_examples(() => {
+    write_file("old", isle)
+    write_file("new", isle.replace("+01:00", "+00:30"))
+    write_file("booked", booked)
+    expect run_command("old new booked --csv") == CommandResult { exit_code: 1, stdout: expected }
+  })
+}
+
+test "a spreadsheet's export is read, and its ids are written as they came" with scenarios {
+  booked = "\u{feff},,,,\r\n"
+    + "Time, Who ,PIN, Zone,ID\r\n"
+    + "2028-03-20T09:00:00.000,Ann,Wall,America/New_York,\"Lee, 007\"\r\n"
+    + ",,,,\r\n"
+    + " 2028-07-04T09:00-05:00 ,Bo,INSTANT, America/New_York,=1+1\r\n"
+  expected = """
+    id,zone,pin,time,verdict,old,new,note
+    "Lee, 007",America/New_York,wall,2028-03-20T09:00:00,shifted,2028-03-20T14:00:00Z,2028-03-20T13:00:00Z,happens 1h earlier
+    =1+1,America/New_York,instant,2028-07-04T14:00:00Z,unchanged,2028-07-04T10:00:00-04:00,2028-07-04T10:00:00-04:00,
+
+    """
+  with_examples(() => {
+    write_file("booked", booked)
+    expect run_command("old new booked --csv") == CommandResult { exit_code: 1, stdout: expected }
+  })
+}
+
+test "rows with no date line up with one that has a date" with scenarios {
+  booked = """
+    id,zone,pin,time,repeat,except
+    physio,America/New_York,wall,2028-03-14 09:00,FREQ=WEEKLY;COUNT=2,"2028-03-14,2028-03-21"
+    swim,America/New_York,wall,2028-03-28 09:00,FREQ=WEEKLY;COUNT=3,2028-03-28
+    later,America/New_York,instant,2040-03-20T09:00Z,FREQ=YEARLY,2040-03-20
+
+    """
+  expected = """
+    Appointments
+    id      zone              pin      time                 series   verdict    old                   new                   note
+    physio  America/New_York  wall                          0 of 2   unchanged                                              every date checked is cancelled
+    swim    America/New_York  wall     2028-04-04T09:00:00  2 of 3   unchanged  2028-04-04T13:00:00Z  2028-04-04T13:00:00Z
+    later   America/New_York  instant                       0 of 1+  unchanged                                              every date checked is cancelled
+    3 appointments: 3 unchanged, 0 shifted, 0 newly ambiguous, 0 now impossible
+    Open series were checked only through 2028.
+
+    """
+  with_examples(() => {
+    write_file("booked", booked)
+    expect run_command("old new booked --horizon 2028")
+      == CommandResult { stdout: "{example_stretches}\n{expected}" }
+  })
+}
+
+test "a quote in the header doesn't hide the first row" with scenarios {
+  booked = """
+    id,zone,pin,time,"room
+    a,America/New_York,wall,2028-03-20 09:00,"
+    b,America/New_York,wall,2028-07-04 12:00,Room 4
+
+    """
+  with_examples(() => {
+    write_file("booked", booked)
+    expect run_command("old new booked") == refused("booked:1: {swallowed}")
+  })
+}
+
+test "a swallowed row is named before a repeat rule under another heading" with scenarios {
+  booked = """
+    id,zone,pin,time,rrule,room
+    a,America/New_York,wall,2028-01-10 09:00,FREQ=WEEKLY,"
+    b,America/New_York,wall,2028-03-20 09:00,,"
+
+    """
+  with_examples(() => {
+    write_file("booked", booked)
+    expect run_command("old new booked") == refused("booked:2: {swallowed}")
+  })
+}
+
+test "a mistake in a later zone is named before an idle line" with scenarios {
+  mistaken = """
+    zone Asia/Tokyo
+      base +09:00
+      base +09:00 on May 1 at 00:00 in 2028
+    zone Isle
+      base +00:00
+      save +01:00 on February 29 at 02:00 from 2028
+
+    """
+  with_examples(() => {
+    write_file("new", mistaken)
+    expect run_command("old new") == refused("new:6: there is no such date in 2029")
+  })
+}
