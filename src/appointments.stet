@@ -5,7 +5,7 @@ import ./cancellations
 import ./compiler { CompiledZone }
 import ./editions { Edition }
 import ./findings { Findings }
-import ./problems { Problem }
+import ./problems { Fault, Problem }
 import ./repeats
 import ./series { Series }
 import ./sheets { Row }
@@ -121,32 +121,31 @@ spec fn Appointment.is_from(
     }
 }
 
-fn problem_at(row: Row, message: Str) -> Problem { Problem { line: row.line, message } }
-
 // The pin is never guessed from how the time is written, and the two have to match.
 fn read_pin(row: Row) -> Pin {
   claim if succeeds { stated_pin(row) == result } else { stated_pin(row) is none }
-  claim if fails problem { problem.line == row.line }
 
   kind = row.pin.trim()
   time = row.time.trim()
   if kind.equals_no_case_ascii("wall") {
-    wall = calendar.parse_wall_time(time) else fail problem_at(
-      row,
-      "expected a wall time such as 2028-03-12 09:30, with no offset, but found \"{time}\"",
-    )
+    wall = calendar.parse_wall_time(time) else fail Fault {
+      message: "expected a wall time such as 2028-03-12 09:30, with no offset, but found "
+        + "\"{time}\"",
+    }
+
     return :wall(wall)
   }
 
   if kind.equals_no_case_ascii("instant") {
-    instant = calendar.parse_instant(time) else fail problem_at(
-      row,
-      "expected an instant such as 2028-03-12T14:30Z or 2028-03-12T09:30-05:00, but found \"{time}\"",
-    )
+    instant = calendar.parse_instant(time) else fail Fault {
+      message: "expected an instant such as 2028-03-12T14:30Z or 2028-03-12T09:30-05:00, but "
+        + "found \"{time}\"",
+    }
+
     return :instant(instant)
   }
 
-  fail problem_at(row, "expected the pin \"wall\" or \"instant\", but found \"{kind}\"")
+  fail Fault { message: "expected the pin \"wall\" or \"instant\", but found \"{kind}\"" }
 }
 
 // An instant series repeats on the offset that its time is written with, which a Pin doesn't keep.
@@ -163,17 +162,15 @@ fn read_series(row: Row, pin: Pin) -> Series {
 // The rules can't say what saving was in force before a late start.
 fn check_start(row: Row, pin: Pin, zone: CompiledZone, edition_name: Str) {
   claim succeeds == starts_in_time(zone, pin)
-  claim if fails problem { problem.line == row.line }
 
   start = zone.late_start else return
   year = calendar.year_of(start)
   if pin.year() <= year {
-    fail problem_at(
-      row,
-      "the {edition_name} edition starts \"{row.zone.trim()}\" too late: in {year}, a line ends a "
+    fail Fault {
+      message: "the {edition_name} edition starts \"{row.zone.trim()}\" too late: in {year}, a line ends a "
         + "saving that no line began, so start the rules earlier or, if there really was no saving "
         + "to end, start that line later",
-    )
+    }
   }
 }
 
@@ -186,15 +183,13 @@ fn names_zone(piece: [u8], old_edition: Edition, new_edition: Edition) -> Bool {
 }
 
 // CSV reads two ditto marks as the quotes around one cell, which then has the rows between them.
-fn check_quotes(line: Int, multiline_cells: [Text], old_edition: Edition, new_edition: Edition) {
+fn check_quotes(multiline_cells: [Text], old_edition: Edition, new_edition: Edition) {
   claim fails == swallows_row(multiline_cells, old_edition, new_edition)
-  claim if fails problem { problem.line == line }
 
   for cell in multiline_cells {
     pieces = cell.bytes.split_where(byte => byte is ',' | '\n' | '\r')
     if pieces.any(names_pin) and pieces.any(piece => names_zone(piece, old_edition, new_edition)) {
-      fail Problem {
-        line,
+      fail Fault {
         message: "a quote may have swallowed a row, since a cell of several lines has a pin and a "
           + "zone in it",
       }
@@ -205,7 +200,6 @@ fn check_quotes(line: Int, multiline_cells: [Text], old_edition: Edition, new_ed
 fn assess_row(row: Row, old_edition: Edition, new_edition: Edition, horizon: Year?) -> Appointment {
   claim succeeds == is_good(row, old_edition, new_edition, horizon)
   claim if succeeds { result.is_from(row, old_edition, new_edition, horizon) }
-  claim if fails problem { problem.line == row.line }
 
   // No date of a series gets a row if it would be refused alone.
   claim if succeeds
@@ -236,46 +230,43 @@ fn assess_row(row: Row, old_edition: Edition, new_edition: Edition, horizon: Yea
   }
 
   id = row.id
-  if id.is_blank() { fail problem_at(row, "the id is blank") }
+  if id.is_blank() { fail Fault { message: "the id is blank" } }
   pin = read_pin(row)
   zone = row.zone.trim()
-  old_zone =
-    old_edition.zones.get(zone) else fail problem_at(row, "the old edition has no zone \"{zone}\"")
-  new_zone =
-    new_edition.zones.get(zone) else fail problem_at(row, "the new edition has no zone \"{zone}\"")
+  old_zone = old_edition.zones.get(zone)
+    else fail Fault { message: "the old edition has no zone \"{zone}\"" }
+  new_zone = new_edition.zones.get(zone)
+    else fail Fault { message: "the new edition has no zone \"{zone}\"" }
 
   // If the rules start in time for a series' first date, they do for the rest.
   check_start(row, pin, old_zone, "old")
   check_start(row, pin, new_zone, "new")
   if row.repeat.is_blank() {
     if not row.except.is_blank() {
-      fail problem_at(row, "\"except\" has to be blank for a single appointment")
+      fail Fault { message: "\"except\" has to be blank for a single appointment" }
     }
 
-    check_quotes(row.line, row.multiline_cells, old_edition, new_edition)
+    check_quotes(row.multiline_cells, old_edition, new_edition)
     if row.hidden_rule is some(column) {
-      fail problem_at(
-        row,
-        "column {column.number} (\"{column.heading}\") is ignored, but has a repeat rule, so remove "
-          + `it or head it "repeat", with any cancelled days under "except"`,
-      )
+      fail Fault {
+        message: "column {column.number} (\"{column.heading}\") is ignored, but has a repeat "
+          + `rule, so remove it or head it "repeat", with any cancelled days under "except"`,
+      }
     }
 
     found = findings.judge([pin], Set(), old_zone.timeline, new_zone.timeline)
     return Appointment { id, zone, pin, kind: :single, findings: found }
   }
 
-  stated = read_series(row, pin) catch bad { fail problem_at(row, bad.message) }
-  dates = stated.dates(old_zone.timeline, new_zone.timeline, horizon) catch bad {
-    fail problem_at(row, bad.message)
-  }
+  stated = read_series(row, pin)
+  dates = stated.dates(old_zone.timeline, new_zone.timeline, horizon)
 
   prove every date in dates {
     starts_in_time(old_zone, date) and starts_in_time(new_zone, date)
   }
 
-  cancelled_days = cancellations.read(row.except) catch bad { fail problem_at(row, bad.message) }
-  check_quotes(row.line, row.multiline_cells, old_edition, new_edition)
+  cancelled_days = cancellations.read(row.except)
+  check_quotes(row.multiline_cells, old_edition, new_edition)
   cancelled = stated.dates_on(cancelled_days)
   Appointment {
     id,
@@ -346,10 +337,8 @@ pub fn assess_all(
 
   sheet = sheets.read(text)
   var appointments = List<Appointment>(), problems = List<Problem>()
-  check_quotes(
-    sheet.header.line, sheet.header.multiline_cells, old_edition, new_edition,
-  ) catch problem {
-    problems.push(problem)
+  check_quotes(sheet.header.multiline_cells, old_edition, new_edition) catch fault {
+    problems.push(fault.at(sheet.header.line))
   }
 
   for done, row in sheet.rows {
@@ -364,8 +353,8 @@ pub fn assess_all(
       }
     }
 
-    appointment = assess_row(row, old_edition, new_edition, horizon) catch problem {
-      problems.push(problem)
+    appointment = assess_row(row, old_edition, new_edition, horizon) catch fault {
+      problems.push(fault.at(row.line))
       continue
     }
 

@@ -1,7 +1,6 @@
 // Reads the days in an `except` cell, such as "2028-03-14, 2028-03-21".
 import time
-
-pub data BadDay { message: Text }
+import ./problems { Fault }
 
 spec fn items(cell: [u8]) -> List<List<u8>> {
   is_blank = every char in utf8_chars(cell) { is_blank_char(char) }
@@ -31,7 +30,7 @@ pub fn read(cell: Str) -> List<Int> {
 
   if cell.is_blank() { return [] }
   cell.split(',').map(item => {
-    date = time.Date.parse(item.trim()) else fail BadDay {
+    date = time.Date.parse(item.trim()) else fail Fault {
       message: "expected a day such as 2028-03-14 in \"except\", but found \"{item.trim()}\"",
     }
 

@@ -1,6 +1,7 @@
 // Reads the rule in a `repeat` cell, a subset of iCalendar's RRULE. README.md has the format.
 import ./calendar { WallTime }
 import ./days { Weekday }
+import ./problems { Fault }
 
 pub const max_dates = 10_000
 
@@ -25,11 +26,8 @@ pub data Repeat {
   end: End = :endless,
 }
 
-// Says why a series is refused.
-pub data BadRepeat { message: Text }
-
-fn expected(what: Str, found: Str) -> BadRepeat {
-  BadRepeat { message: "expected {what}, but found \"{found}\"" }
+fn expected(what: Str, found: Str) -> Fault {
+  Fault { message: "expected {what}, but found \"{found}\"" }
 }
 
 table parse_weekday(code: Str) -> Weekday? {
@@ -63,7 +61,7 @@ fn read_named_day(item: Str, frequency: Frequency) -> NamedDay {
     :weekly => parse_weekly_day(item) else fail expected("a day such as MO in a weekly BYDAY", item)
     :monthly => parse_monthly_day(item)
       else fail expected("a day such as 2TU (1 to 5) or -1FR in a monthly BYDAY", item)
-    :daily | :yearly => fail BadRepeat { message: "BYDAY needs FREQ=WEEKLY or FREQ=MONTHLY" }
+    :daily | :yearly => fail Fault { message: "BYDAY needs FREQ=WEEKLY or FREQ=MONTHLY" }
   }
 }
 
@@ -87,9 +85,7 @@ fn parse_until(text: Str) -> End? {
 fn read_parts(text: Str) -> Map<Text, Text> {
   var parts = Map<Text, Text>()
   for part in text.split(';') {
-    if part.is_empty() {
-      fail BadRepeat { message: "the repeat rule has an empty part" }
-    }
+    if part.is_empty() { fail Fault { message: "the repeat rule has an empty part" } }
 
     (name, some(value)) = part.cut('=') else fail expected("a part such as FREQ=WEEKLY", part)
     if name is not "FREQ" | "INTERVAL" | "WKST" | "BYDAY" | "COUNT" | "UNTIL" {
@@ -97,7 +93,7 @@ fn read_parts(text: Str) -> Map<Text, Text> {
     }
 
     if parts.has(name) {
-      fail BadRepeat { message: "the repeat rule has more than one {name}" }
+      fail Fault { message: "the repeat rule has more than one {name}" }
     }
 
     parts[name] = value
@@ -112,13 +108,13 @@ fn read_end(parts: Map<Text, Text>) -> End {
     (some(count), none) => parse_count(count) else fail expected("a COUNT from 1 to 10000", count)
     (none, some(until)) => parse_until(until)
       else fail expected("an UNTIL such as 20281231, 20281231T090000 or 20281231T140000Z", until)
-    (some(_), some(_)) => fail BadRepeat { message: "the repeat rule has both COUNT and UNTIL" }
+    (some(_), some(_)) => fail Fault { message: "the repeat rule has both COUNT and UNTIL" }
   }
 }
 
 pub fn read(cell: Str) -> Repeat {
   parts = read_parts(cell.trim().upper_ascii().trim_prefix("RRULE:"))
-  word = parts.get("FREQ") else fail BadRepeat { message: "the repeat rule has no FREQ" }
+  word = parts.get("FREQ") else fail Fault { message: "the repeat rule has no FREQ" }
   frequency = Frequency.from_name(word.lower_ascii())
     else fail expected("the FREQ DAILY, WEEKLY, MONTHLY or YEARLY", word)
 

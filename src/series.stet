@@ -1,7 +1,8 @@
 // Turns a series into its dates: ends it where its rule or the horizon says, on its own clock.
 import time
 import ./calendar { Amount, WallTime, days_since_1970, seconds_per_day }
-import ./repeats { BadRepeat, Repeat, max_dates }
+import ./problems { Fault }
+import ./repeats { Repeat, max_dates }
 import ./series_days
 import ./timeline { Timeline }
 import ./verdicts { Pin }
@@ -178,13 +179,13 @@ pub fn Series.dates(
 
   first = @first.seconds.floor_div(seconds_per_day)
   if not series_days.can_start_on(@repeat, first) {
-    fail BadRepeat { message: "the first date doesn't fit BYDAY" }
+    fail Fault { message: "the first date doesn't fit BYDAY" }
   }
 
   var end = @latest_time(old_zone, new_zone)
-  if @first.seconds > end { fail BadRepeat { message: "the first date is after UNTIL" } }
+  if @first.seconds > end { fail Fault { message: "the first date is after UNTIL" } }
   if @is_open() {
-    year = horizon else fail BadRepeat {
+    year = horizon else fail Fault {
       message: "the series is open, so give --horizon YEAR to say how far to check it",
     }
 
@@ -195,7 +196,7 @@ pub fn Series.dates(
   most = if @repeat.end is :count(count) { count } else { max_dates + 1 }
   days = series_days.list(@repeat, first, last, most)
   if days.size > max_dates {
-    fail BadRepeat { message: "the series has more than {max_dates.with_commas()} dates" }
+    fail Fault { message: "the series has more than {max_dates.with_commas()} dates" }
   }
 
   days.map(day => @date_on(day))
