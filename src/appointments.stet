@@ -2,13 +2,14 @@
 import time { Year }
 import ./calendar
 import ./cancellations
-import ./compiler { CompiledZone }
 import ./editions { Edition }
 import ./findings { Findings }
+import ./late_starts { is_in_doubt, starts_in_time }
 import ./problems { Fault, Problem }
 import ./repeats
 import ./series { Series }
 import ./sheets { Row }
+import ./swallowed_rows { looks_like_row, swallows_row }
 import ./verdicts { Pin }
 
 // An open series was checked only through the horizon.
@@ -49,26 +50,6 @@ spec fn stated_series(row: Row, pin: Pin) -> Series? {
   }
 }
 
-// True unless the zone starts late in the pin's year or after it.
-spec fn starts_in_time(zone: CompiledZone, pin: Pin) -> Bool {
-  if zone.late_start is some(start) { not pin.is_dated_by(calendar.year_of(start)) }
-}
-
-// True if, between its commas and line breaks, a cell has a pin and a zone of both editions.
-spec fn looks_like_row(cell: [u8], old_edition: Edition, new_edition: Edition) -> Bool {
-  pieces = cell.split_where(byte => byte is ',' | '\n' | '\r')
-  (any piece in pieces {
-    piece.trim().equals_no_case_ascii("wall") or piece.trim().equals_no_case_ascii("instant")
-  })
-    and any piece in pieces {
-      any name, _ in old_edition.zones { name == piece.trim() and new_edition.zones.has(name) }
-    }
-}
-
-spec fn swallows_row(cells: [Text], old_edition: Edition, new_edition: Edition) -> Bool {
-  any cell in cells { looks_like_row(cell, old_edition, new_edition) }
-}
-
 spec fn is_good(row: Row, old_edition: Edition, new_edition: Edition, horizon: Year?) -> Bool {
   not row.id.is_blank()
     and stated_pin(row) is some(pin)
@@ -84,11 +65,6 @@ spec fn is_good(row: Row, old_edition: Edition, new_edition: Edition, horizon: Y
         and stated.is_sound(old_zone.timeline, new_zone.timeline, horizon)
         and cancellations.is_sound(row.except)
     }
-}
-
-// True if the zone ends a saving that no line began at this instant or later.
-spec fn is_in_doubt(zone: CompiledZone?, instant: Int) -> Bool {
-  zone is some(found) and found.late_start is some(start) and instant <= start
 }
 
 // True if the appointment is this row's, and was assessed under its own zone's two tables.
@@ -159,44 +135,6 @@ fn read_series(row: Row, pin: Pin) -> Series {
   Series { repeat, first, fixed_offset: offset }
 }
 
-// The rules can't say what saving was in force before a late start.
-fn check_start(row: Row, pin: Pin, zone: CompiledZone, edition_name: Str) {
-  claim succeeds == starts_in_time(zone, pin)
-
-  start = zone.late_start else return
-  year = calendar.year_of(start)
-  if pin.year() <= year {
-    fail Fault {
-      message: "the {edition_name} edition starts \"{row.zone.trim()}\" too late: in {year}, a line ends a "
-        + "saving that no line began, so start the rules earlier or, if there really was no saving "
-        + "to end, start that line later",
-    }
-  }
-}
-
-fn names_pin(piece: [u8]) -> Bool {
-  piece.trim().equals_no_case_ascii("wall") or piece.trim().equals_no_case_ascii("instant")
-}
-
-fn names_zone(piece: [u8], old_edition: Edition, new_edition: Edition) -> Bool {
-  piece.trim().utf8() is some(name) and old_edition.zones.has(name) and new_edition.zones.has(name)
-}
-
-// CSV reads two ditto marks as the quotes around one cell, which then has the rows between them.
-fn check_quotes(multiline_cells: [Text], old_edition: Edition, new_edition: Edition) {
-  claim fails == swallows_row(multiline_cells, old_edition, new_edition)
-
-  for cell in multiline_cells {
-    pieces = cell.bytes.split_where(byte => byte is ',' | '\n' | '\r')
-    if pieces.any(names_pin) and pieces.any(piece => names_zone(piece, old_edition, new_edition)) {
-      fail Fault {
-        message: "a quote may have swallowed a row, since a cell of several lines has a pin and a "
-          + "zone in it",
-      }
-    }
-  }
-}
-
 fn assess_row(row: Row, old_edition: Edition, new_edition: Edition, horizon: Year?) -> Appointment {
   claim succeeds == is_good(row, old_edition, new_edition, horizon)
   claim if succeeds { result.is_from(row, old_edition, new_edition, horizon) }
@@ -239,14 +177,14 @@ fn assess_row(row: Row, old_edition: Edition, new_edition: Edition, horizon: Yea
     else fail Fault { message: "the new edition has no zone \"{zone}\"" }
 
   // If the rules start in time for a series' first date, they do for the rest.
-  check_start(row, pin, old_zone, "old")
-  check_start(row, pin, new_zone, "new")
+  late_starts.check(pin, old_zone, zone, "old")
+  late_starts.check(pin, new_zone, zone, "new")
   if row.repeat.is_blank() {
     if not row.except.is_blank() {
       fail Fault { message: "\"except\" has to be blank for a single appointment" }
     }
 
-    check_quotes(row.multiline_cells, old_edition, new_edition)
+    swallowed_rows.check(row.multiline_cells, old_edition, new_edition)
     if row.hidden_rule is some(column) {
       fail Fault {
         message: "column {column.number} (\"{column.heading}\") is ignored, but has a repeat "
@@ -266,7 +204,7 @@ fn assess_row(row: Row, old_edition: Edition, new_edition: Edition, horizon: Yea
   }
 
   cancelled_days = cancellations.read(row.except)
-  check_quotes(row.multiline_cells, old_edition, new_edition)
+  swallowed_rows.check(row.multiline_cells, old_edition, new_edition)
   cancelled = stated.dates_on(cancelled_days)
   Appointment {
     id,
@@ -337,7 +275,7 @@ pub fn assess_all(
 
   sheet = sheets.read(text)
   var appointments = List<Appointment>(), problems = List<Problem>()
-  check_quotes(sheet.header.multiline_cells, old_edition, new_edition) catch fault {
+  swallowed_rows.check(sheet.header.multiline_cells, old_edition, new_edition) catch fault {
     problems.push(fault.at(sheet.header.line))
   }
 
