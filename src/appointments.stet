@@ -2,6 +2,7 @@
 import time { Year }
 import ./calendar
 import ./cancellations
+import ./compiler { CompiledZone }
 import ./editions { Edition }
 import ./findings { Findings }
 import ./late_starts { is_in_doubt, starts_in_time }
@@ -10,6 +11,7 @@ import ./repeats
 import ./series { Series }
 import ./sheets { Row }
 import ./swallowed_rows { looks_like_row, swallows_row }
+import ./timeline { Timeline }
 import ./verdicts { Pin }
 
 // An open series was checked only through the horizon.
@@ -124,6 +126,22 @@ fn read_pin(row: Row) -> Pin {
   fail Fault { message: "expected the pin \"wall\" or \"instant\", but found \"{kind}\"" }
 }
 
+fn find_zone(edition: Edition, name: Str, edition_name: Str) -> read CompiledZone {
+  edition.zones.get(name)
+    else fail Fault { message: "the {edition_name} edition has no zone \"{name}\"" }
+}
+
+// When an appointment happens, according to its row.
+type Schedule { kind: Kind, dates: List<Pin>, cancelled: Set<Pin> }
+
+fn single_schedule(row: Row, pin: Pin) -> Schedule {
+  if not row.except.is_blank() {
+    fail Fault { message: `"except" has to be blank for a single appointment` }
+  }
+
+  Schedule { kind: :single, dates: [pin], cancelled: Set() }
+}
+
 // An instant series repeats on the offset that its time is written with, which a Pin doesn't keep.
 fn read_series(row: Row, pin: Pin) -> Series {
   claim if succeeds { stated_series(row, pin) == result } else { stated_series(row, pin) is none }
@@ -133,6 +151,35 @@ fn read_series(row: Row, pin: Pin) -> Series {
   (first, offset) =
     calendar.parse_time_and_offset(row.time.trim()) else panic("the pin was read from it")
   Series { repeat, first, fixed_offset: offset }
+}
+
+// A fault in the rule or its dates is named before one in `except`.
+fn series_schedule(
+  row: Row,
+  pin: Pin,
+  old_zone: Timeline,
+  new_zone: Timeline,
+  horizon: Year?,
+) -> Schedule {
+  stated = read_series(row, pin)
+  dates = stated.dates(old_zone, new_zone, horizon)
+  cancelled = stated.dates_on(cancellations.read(row.except))
+  kind: Kind = if stated.is_open() and horizon is some(year) {
+    :open_series(year)
+  } else {
+    :closed_series
+  }
+
+  Schedule { kind, dates, cancelled }
+}
+
+// A repeat rule in an ignored column probably means a series, under a heading such as "rrule".
+fn check_hidden_rule(row: Row) {
+  column = row.hidden_rule else return
+  fail Fault {
+    message: "column {column.number} (\"{column.heading}\") is ignored, but has a repeat rule, so "
+      + `remove it or head it "repeat", with any cancelled days under "except"`,
+  }
 }
 
 fn assess_row(row: Row, old_edition: Edition, new_edition: Edition, horizon: Year?) -> Appointment {
@@ -167,56 +214,30 @@ fn assess_row(row: Row, old_edition: Edition, new_edition: Edition, horizon: Yea
     }
   }
 
-  id = row.id
-  if id.is_blank() { fail Fault { message: "the id is blank" } }
+  // A bad row gets one message, from the first of these steps that fails.
+  if row.id.is_blank() { fail Fault { message: "the id is blank" } }
   pin = read_pin(row)
   zone = row.zone.trim()
-  old_zone = old_edition.zones.get(zone)
-    else fail Fault { message: "the old edition has no zone \"{zone}\"" }
-  new_zone = new_edition.zones.get(zone)
-    else fail Fault { message: "the new edition has no zone \"{zone}\"" }
-
-  // If the rules start in time for a series' first date, they do for the rest.
+  old_zone = find_zone(old_edition, zone, "old")
+  new_zone = find_zone(new_edition, zone, "new")
   late_starts.check(pin, old_zone, zone, "old")
   late_starts.check(pin, new_zone, zone, "new")
-  if row.repeat.is_blank() {
-    if not row.except.is_blank() {
-      fail Fault { message: "\"except\" has to be blank for a single appointment" }
-    }
-
-    swallowed_rows.check(row.multiline_cells, old_edition, new_edition)
-    if row.hidden_rule is some(column) {
-      fail Fault {
-        message: "column {column.number} (\"{column.heading}\") is ignored, but has a repeat "
-          + `rule, so remove it or head it "repeat", with any cancelled days under "except"`,
-      }
-    }
-
-    found = findings.judge([pin], Set(), old_zone.timeline, new_zone.timeline)
-    return Appointment { id, zone, pin, kind: :single, findings: found }
+  schedule = if row.repeat.is_blank() {
+    single_schedule(row, pin)
+  } else {
+    series_schedule(row, pin, old_zone.timeline, new_zone.timeline, horizon)
   }
 
-  stated = read_series(row, pin)
-  dates = stated.dates(old_zone.timeline, new_zone.timeline, horizon)
+  swallowed_rows.check(row.multiline_cells, old_edition, new_edition)
+  if schedule.kind is :single { check_hidden_rule(row) }
 
-  prove every date in dates {
+  // If the rules start in time for a series' first date, they do for the rest.
+  prove every date in schedule.dates {
     starts_in_time(old_zone, date) and starts_in_time(new_zone, date)
   }
 
-  cancelled_days = cancellations.read(row.except)
-  swallowed_rows.check(row.multiline_cells, old_edition, new_edition)
-  cancelled = stated.dates_on(cancelled_days)
-  Appointment {
-    id,
-    zone,
-    pin,
-    kind: if stated.is_open() and horizon is some(year) {
-      :open_series(year)
-    } else {
-      :closed_series
-    },
-    findings: findings.judge(dates, cancelled, old_zone.timeline, new_zone.timeline),
-  }
+  found = findings.judge(schedule.dates, schedule.cancelled, old_zone.timeline, new_zone.timeline)
+  Appointment { id: row.id, zone, pin, kind: schedule.kind, findings: found }
 }
 
 // Returns the appointments in the file's order, or fails with every bad row. Nothing is read past
@@ -275,6 +296,8 @@ pub fn assess_all(
 
   sheet = sheets.read(text)
   var appointments = List<Appointment>(), problems = List<Problem>()
+
+  // Reading the sheet checks the header's columns, but knows no zones to look for in its cells.
   swallowed_rows.check(sheet.header.multiline_cells, old_edition, new_edition) catch fault {
     problems.push(fault.at(sheet.header.line))
   }
