@@ -1,8 +1,8 @@
 // Turns a zone's base offset and yearly changes into a transition table.
-part rule_meaning, proofs/compiler
+part rule_meaning, survey, proofs/compiler
 
 import time
-import ./calendar { Amount, Instant, Offset, TimeOfDay, seconds_per_day }
+import ./calendar { Amount, Instant, Offset, TimeOfDay, max_year, seconds_per_day }
 import ./days { YearlyDay }
 import ./problems { Problem }
 import ./timeline { Timeline }
@@ -36,9 +36,12 @@ pub data ZoneRules { base: Amount, rules: List<Rule> }
 pub data CompiledZone { timeline: Timeline, late_start: Instant?, first_idle: Rule? }
 
 // Nothing can be dated after 9999, but its last hours are in the next year on another clock.
-const last_compiled_year = 10_000
+const last_compiled_year = max_year + 1
 
 // One year's use of a rule. `reading` is what the rule's clock shows as it's due.
+//
+// A rule with no last year has thousands of these, so `year` is a u16, which makes each a fifth
+// smaller than an Int would. It can't be a time.Year, since it may be `last_compiled_year`.
 type Change { reference: Reference, reading: Int, line: Int, year: u16, part: Part, amount: Amount }
 
 type Clocks { base: Amount, save: Amount }
@@ -121,8 +124,8 @@ fn Pending.move_due(edit self, at: Instant, clocks: Clocks, edit taken: List<Cha
 }
 
 // The changes that are due at one instant. They make one transition, so that a zone can raise its
-// base and end its saving with no moment in between.
-type Step { at: Instant, changes: List<Change> }
+// base and end its saving with no moment in between. `before` is the clocks just before them.
+type Step { at: Instant, changes: List<Change>, before: Clocks }
 
 spec fn is_pending(change: Change, queues: [Pending]) -> Bool {
   any queue in queues { queue.changes.has(change) }
@@ -133,6 +136,7 @@ fn take_next_step(edit queues: [Pending], clocks: Clocks) -> Step? {
     every change: Change { not is_pending(change, old queues) }
   }
 
+  claim if result is some(step) { step.before == clocks }
   claim if result is some(step) {
     every change: Change {
       due = change.due(clocks)
@@ -158,7 +162,7 @@ fn take_next_step(edit queues: [Pending], clocks: Clocks) -> Step? {
     queue.move_due(at, clocks, edit changes)
   }
 
-  Step { at, changes }
+  Step { at, changes, before: clocks }
 }
 
 fn clash(change: Change, reason: Str) -> Problem {
@@ -195,25 +199,6 @@ fn Clocks.apply(edit self, step: Step) {
   }
 }
 
-// Takes out the lines that this step shows not to be idle. Each is compared with the clocks before
-// the whole step, so two lines that make one change together both count.
-fn rule_out(edit idle_lines: Set<Int>, step: Step, before: Clocks, late_start: Instant?) {
-  claim every line: Int {
-    idle_lines.has(line)
-      == ((old idle_lines).has(line) and not any change in step.changes {
-        change.line == line and change.matters(step.at, before, late_start)
-      })
-  }
-
-  for change in step.changes {
-    was = if change.part is :base { before.base } else { before.save }
-    is_late_start = change.part is :save and late_start == step.at
-    if is_late_start or change.year < last_compiled_year and change.amount != was {
-      idle_lines.swap_remove(change.line)
-    }
-  }
-}
-
 // Each change is made when its clock first ticks to its time. If an earlier change makes that clock
 // jump to the time or past it, the rules are refused, and not repaired by moving the change.
 pub fn compile(zone: ZoneRules) -> CompiledZone {
@@ -223,9 +208,7 @@ pub fn compile(zone: ZoneRules) -> CompiledZone {
   var clocks = Clocks { base: zone.base, save: 0 }
   var timeline = Timeline(zone.base)
   var previous: Step? = none
-  var first_save: Instant? = none
-  var late_start: Instant? = none
-  var idle_lines = Set.of(zone.rules.map(rule => rule.line))
+  var survey = Survey(zone.rules)
 
   // The history so far, and the instant of its latest step.
   spec var history = History { first: clocks, eras: [] }
@@ -255,61 +238,36 @@ pub fn compile(zone: ZoneRules) -> CompiledZone {
       }
     }
 
-    // No saving is set before `first_save`.
-    invariant every change: Change {
-      if change.part is :save and is_called_for(change, zone.rules) {
-        if first_save is some(first) {
-          not history.is_made(change, first - 1)
-        } else {
-          is_pending(change, queues) and not history.is_made(change, now)
-        }
-      }
-    }
-
-    invariant if first_save is some(first) {
-      first <= now
-        and history.sets_save(zone.rules, first)
-        and late_start == if history.at(first).save == 0 { first_save } else { none }
-    } else {
-      late_start is none
-    }
-
     // Each change is taken the first time that it's made.
     invariant every change: Change {
       if is_pending(change, queues) { not history.is_made(change, now) }
     }
 
-    // A line is idle until one of its changes has an effect.
-    invariant history.leaves_idle(idle_lines, zone.rules, late_start, now)
+    // The survey is right about the steps so far.
+    invariant history.has_first_save(survey.first_save, zone.rules, now)
+    invariant history.leaves_idle(survey.idle_lines, zone.rules, survey.late_start(), now)
 
     if previous is some(jump) and step.at <= jump.at {
       fail clash(step.changes[0], jump.overtaking_reason())
     }
 
-    spec earlier = history
-    spec earlier_idle = idle_lines
-    spec earlier_late_start = late_start
-    before = clocks
+    spec earlier = Progress { history, now, survey }
     clocks.apply(step)
     timeline.change(step.at, clocks.offset(:wall))
-    if first_save is none and step.changes.any(change => change.part is :save) {
-      first_save = step.at
-      if clocks.save == 0 { late_start = step.at }
-    }
-
-    rule_out(edit idle_lines, step, before, late_start)
+    survey.add(step)
 
     spec history = history.then(step.at, clocks)
-    prove every change in step.changes { history.makes(change, step.at) }
-    proof idle_after_step(
-      earlier, now, earlier_idle, earlier_late_start, step, before, clocks, zone.rules, idle_lines,
-      late_start,
-    )
     spec now = step.at
+    prove every change in step.changes { history.makes(change, step.at) }
+    proof first_save_after_step(earlier, step, clocks, survey, zone.rules)
+    proof idle_after_step(earlier, step, clocks, survey, zone.rules)
     previous = step
   }
 
-  proof idle_at_end(history, now, idle_lines, zone.rules, late_start)
-  first_idle = zone.rules.first_where(rule => idle_lines.has(rule.line))
-  CompiledZone { timeline, late_start, first_idle }
+  proof survey_at_end(Progress { history, now, survey }, zone.rules)
+  CompiledZone {
+    timeline,
+    late_start: survey.late_start(),
+    first_idle: survey.first_idle(zone.rules),
+  }
 }

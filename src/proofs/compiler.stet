@@ -40,47 +40,91 @@ spec fn History.leaves_idle(
   }
 }
 
-// A step leaves the past alone, so the only new effects are those of its own changes.
-proof fn idle_after_step(
-  history: History,
-  now: Int,
-  lines: Set<Int>,
-  late_start: Instant?,
+// True if `first_save` is the first time that the saving is set, up to and including `now`.
+spec fn History.has_first_save(self, first_save: FirstSave?, rules: [Rule], now: Int) -> Bool {
+  opaque
+  (if first_save is some(first) {
+    first.at <= now and @sets_save(rules, first.at) and @at(first.at).save == first.amount
+  })
+    and every instant: Instant {
+      if instant < (first_save?.at else now + 1) { not @sets_save(rules, instant) }
+    }
+}
+
+// How far `compile` has got: the history so far, the instant of its latest step, and the survey.
+spec data Progress { history: History, now: Int, survey: Survey }
+
+// True if `step` has just the changes that come next, and they leave the clocks as `after`.
+spec fn Progress.leads_to(self, step: Step, after: Clocks, rules: [Rule]) -> Bool {
+  @now < step.at
+    and (every instant: Instant {
+      if instant >= @now { @history.at(instant) == step.before }
+    })
+    and (every change in step.changes {
+      is_called_for(change, rules)
+        and @history.then(step.at, after).makes(change, step.at)
+        and not @history.is_made(change, @now)
+    })
+    and every change: Change {
+      if is_called_for(change, rules) {
+        @history.is_made(change, @now)
+          or step.changes.has(change)
+          or change.due(step.before) > step.at
+      }
+    }
+}
+
+proof fn first_save_after_step(
+  earlier: Progress,
   step: Step,
-  before: Clocks,
   after: Clocks,
+  survey: Survey,
   rules: [Rule],
-  next_lines: Set<Int>,
-  next_late_start: Instant?,
 ) {
+  spec history = earlier.history
+  spec now = earlier.now
   spec next = history.then(step.at, after)
 
-  require now < step.at and history.leaves_idle(lines, rules, late_start, now)
-  require every instant: Instant {
-    if instant >= now { history.at(instant) == before }
-  }
+  require earlier.leads_to(step, after, rules)
+  require history.has_first_save(earlier.survey.first_save, rules, now)
+  require survey.first_save == (earlier.survey.first_save else step.save_made())
 
-  require next_late_start == late_start or late_start is none and next_late_start == step.at
-  require every change in step.changes {
-    is_called_for(change, rules)
-      and next.makes(change, step.at)
-      and not history.is_made(change, now)
-  }
+  claim next.has_first_save(survey.first_save, rules, step.at)
 
-  require every change: Change {
-    if is_called_for(change, rules) {
-      history.is_made(change, now) or step.changes.has(change) or change.due(before) > step.at
+  prove every change: Change {
+    every instant: Instant {
+      if instant <= now {
+        next.makes(change, instant) == history.makes(change, instant)
+      }
     }
   }
+}
 
+// A step leaves the past alone, so the only new effects are those of its own changes.
+proof fn idle_after_step(
+  earlier: Progress,
+  step: Step,
+  after: Clocks,
+  survey: Survey,
+  rules: [Rule],
+) {
+  spec history = earlier.history
+  spec now = earlier.now
+  spec next = history.then(step.at, after)
+  spec late_start = earlier.survey.late_start()
+  spec next_late_start = survey.late_start()
+
+  require earlier.leads_to(step, after, rules)
+  require history.leaves_idle(earlier.survey.idle_lines, rules, late_start, now)
+  require next_late_start == late_start or late_start is none and next_late_start == step.at
   require every line: Int {
-    next_lines.has(line)
-      == (lines.has(line) and not any change in step.changes {
-        change.line == line and change.matters(step.at, before, next_late_start)
+    survey.idle_lines.has(line)
+      == (earlier.survey.idle_lines.has(line) and not any change in step.changes {
+        change.line == line and change.matters(step.at, step.before, next_late_start)
       })
   }
 
-  claim next.leaves_idle(next_lines, rules, next_late_start, step.at)
+  claim next.leaves_idle(survey.idle_lines, rules, next_late_start, step.at)
 
   prove every change: Change {
     every instant: Instant {
@@ -108,20 +152,22 @@ proof fn idle_after_step(
   }
 }
 
-// Once every change has been made, none can have an effect later.
-proof fn idle_at_end(
-  history: History,
-  now: Int,
-  lines: Set<Int>,
-  rules: [Rule],
-  late_start: Instant?,
-) {
-  require history.leaves_idle(lines, rules, late_start, now)
+// Once every change has been made, none can set the saving first or have an effect later.
+proof fn survey_at_end(done: Progress, rules: [Rule]) {
+  spec history = done.history
+  spec late_start = done.survey.late_start()
+
+  require history.has_first_save(done.survey.first_save, rules, done.now)
+  require history.leaves_idle(done.survey.idle_lines, rules, late_start, done.now)
   require every change: Change {
-    if is_called_for(change, rules) { history.is_made(change, now) }
+    if is_called_for(change, rules) { history.is_made(change, done.now) }
+  }
+
+  claim every instant: Instant {
+    (late_start == instant) == history.starts_late(rules, instant)
   }
 
   claim every rule in rules {
-    lines.has(rule.line) == history.is_idle(rule.line, rules, late_start)
+    done.survey.idle_lines.has(rule.line) == history.is_idle(rule.line, rules, late_start)
   }
 }
