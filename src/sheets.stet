@@ -48,17 +48,26 @@ pub spec fn has_several_lines(cell: [u8]) -> Bool { cell.has('\n') or cell.has('
 spec fn is_csv(text: [u8]) -> Bool { csv.is_table(text, ',', system.no_limit) }
 
 // True if the heading at `index` reads as `column`, and no other does.
-spec fn is_only_place(index: Int, column: [u8], header: [List<u8>]) -> Bool {
-  0 <= index < header.size
-    and every i in 0..header.size { (header[i].trim().lower_ascii() == column) == (i == index) }
+spec fn is_only_place(index: Int, column: [u8], headings: [List<u8>]) -> Bool {
+  0 <= index < headings.size
+    and every i in 0..headings.size { (headings[i].trim().lower_ascii() == column) == (i == index) }
 }
 
-spec fn has_once(header: [List<u8>], column: [u8]) -> Bool {
-  any index: Int { is_only_place(index, column, header) }
+spec fn has_once(headings: [List<u8>], column: [u8]) -> Bool {
+  any index: Int { is_only_place(index, column, headings) }
 }
 
-spec fn lacks(header: [List<u8>], column: [u8]) -> Bool {
-  every heading in header { heading.trim().lower_ascii() != column }
+spec fn lacks(headings: [List<u8>], column: [u8]) -> Bool {
+  every heading in headings { heading.trim().lower_ascii() != column }
+}
+
+spec fn has_its_columns(headings: [List<u8>]) -> Bool {
+  has_once(headings, "id")
+    and has_once(headings, "zone")
+    and has_once(headings, "pin")
+    and has_once(headings, "time")
+    and (has_once(headings, "repeat") or lacks(headings, "repeat"))
+    and (has_once(headings, "except") or lacks(headings, "except"))
 }
 
 pub spec fn has_repeat_column(text: [u8]) -> Bool {
@@ -71,29 +80,24 @@ spec fn is_sound(text: [u8]) -> Bool {
   records = filled_records(text)
   is_csv(text)
     and records.size > 0
-    and has_once(records[0], "id")
-    and has_once(records[0], "zone")
-    and has_once(records[0], "pin")
-    and has_once(records[0], "time")
-    and (has_once(records[0], "repeat") or lacks(records[0], "repeat"))
-    and (has_once(records[0], "except") or lacks(records[0], "except"))
+    and has_its_columns(records[0])
     and every record in records { record.size == records[0].size }
 }
 
 // True if `value` is what the record has under a heading that reads as `column`.
-spec fn is_under(value: [u8], column: [u8], header: [List<u8>], record: [List<u8>]) -> Bool {
-  any i in 0..min(header.size, record.size) {
-    header[i].trim().lower_ascii() == column and record[i] == value
+spec fn is_under(value: [u8], column: [u8], headings: [List<u8>], record: [List<u8>]) -> Bool {
+  any i in 0..min(headings.size, record.size) {
+    headings[i].trim().lower_ascii() == column and record[i] == value
   }
 }
 
 spec fn is_under_optional(
   value: [u8],
   column: [u8],
-  header: [List<u8>],
+  headings: [List<u8>],
   record: [List<u8>],
 ) -> Bool {
-  if lacks(header, column) { value == "" } else { is_under(value, column, header, record) }
+  if lacks(headings, column) { value == "" } else { is_under(value, column, headings, record) }
 }
 
 spec fn is_ignored(heading: [u8]) -> Bool {
@@ -106,9 +110,9 @@ spec fn is_ignored(heading: [u8]) -> Bool {
     and name != "except"
 }
 
-spec fn hides_rule(header: [List<u8>], record: [List<u8>]) -> Bool {
-  any i in 0..min(header.size, record.size) {
-    is_ignored(header[i]) and record[i].lower_ascii().contains("freq=")
+spec fn hides_rule(headings: [List<u8>], record: [List<u8>]) -> Bool {
+  any i in 0..min(headings.size, record.size) {
+    is_ignored(headings[i]) and record[i].lower_ascii().contains("freq=")
   }
 }
 
@@ -131,14 +135,14 @@ spec fn are_multiline(kept: [Text], record: [List<u8>]) -> Bool {
     }
 }
 
-spec fn is_copy(row: Row, header: [List<u8>], record: [List<u8>]) -> Bool {
-  is_under(row.id, "id", header, record)
-    and is_under(row.zone, "zone", header, record)
-    and is_under(row.pin, "pin", header, record)
-    and is_under(row.time, "time", header, record)
-    and is_under_optional(row.repeat, "repeat", header, record)
-    and is_under_optional(row.except, "except", header, record)
-    and (row.hidden_rule is not none) == hides_rule(header, record)
+spec fn is_copy(row: Row, headings: [List<u8>], record: [List<u8>]) -> Bool {
+  is_under(row.id, "id", headings, record)
+    and is_under(row.zone, "zone", headings, record)
+    and is_under(row.pin, "pin", headings, record)
+    and is_under(row.time, "time", headings, record)
+    and is_under_optional(row.repeat, "repeat", headings, record)
+    and is_under_optional(row.except, "except", headings, record)
+    and (row.hidden_rule is not none) == hides_rule(headings, record)
     and are_multiline(row.multiline_cells, record)
 }
 
@@ -200,11 +204,11 @@ spec fn is_plain(reader: csv.Reader) -> Bool {
     and reader.max_cells == system.no_limit
 }
 
-fn find_column(header: [Text], column: Str, line: Int) -> Int {
-  claim succeeds == has_once(header, column)
-  claim if succeeds { is_only_place(result, column, header) }
+fn find_column(headings: [Text], column: Str, line: Int) -> Int {
+  claim succeeds == has_once(headings, column)
+  claim if succeeds { is_only_place(result, column, headings) }
 
-  names = header.map(heading => heading.trim().lower_ascii())
+  names = headings.map(heading => heading.trim().lower_ascii())
   index = names.find_where(name => name == column)
     else fail Problem { line, message: "the header has no column \"{column}\"" }
   if names[index + 1..].has(column) {
@@ -214,46 +218,105 @@ fn find_column(header: [Text], column: Str, line: Int) -> Int {
   index
 }
 
-fn find_optional_column(header: [Text], column: Str, line: Int) -> Int? {
-  claim succeeds == (has_once(header, column) or lacks(header, column))
-  claim if succeeds { (result is none) == lacks(header, column) }
-  claim if succeeds and result is some(index) { is_only_place(index, column, header) }
+fn find_optional_column(headings: [Text], column: Str, line: Int) -> Int? {
+  claim succeeds == (has_once(headings, column) or lacks(headings, column))
+  claim if succeeds { (result is none) == lacks(headings, column) }
+  claim if succeeds and result is some(index) { is_only_place(index, column, headings) }
 
-  if header.all(heading => heading.trim().lower_ascii() != column) { return none }
-  find_column(header, column, line)
+  if headings.all(heading => heading.trim().lower_ascii() != column) { return none }
+  find_column(headings, column, line)
 }
 
-fn ignored_columns(header: [Text]) -> List<Int> {
-  claim every i: Int {
-    result.has(i) == (0 <= i < header.size and is_ignored(header[i]))
-  }
+// The indexes below `count` that aren't in `used`, in order.
+fn ignored_columns(count: Size, used: [Int?]) -> List<Int> {
+  claim every i: Int { result.has(i) == (0 <= i < count and not used.has(i)) }
 
   var ignored = List<Int>()
-  for index, heading in header {
-    if heading.trim().lower_ascii() is not "id" | "zone" | "pin" | "time" | "repeat" | "except" {
-      ignored.push(index)
-    }
+  for index in 0..count {
+    if not used.has(index) { ignored.push(index) }
   }
 
   ignored
 }
 
-fn find_hidden_rule(header: [Text], ignored: [Int], cells: [Text]) -> Column? {
-  proved require cells.size == header.size
+// The index of each column in a row.
+type Layout {
+  id: Int,
+  zone: Int,
+  pin: Int,
+  time: Int,
+  repeat: Int?,
+  except: Int?,
+  ignored: List<Int>,
+}
+
+spec fn is_optional_place(index: Int?, column: [u8], headings: [List<u8>]) -> Bool {
+  if index is some(found) {
+    is_only_place(found, column, headings)
+  } else {
+    lacks(headings, column)
+  }
+}
+
+spec fn Layout.fits(self, headings: [List<u8>]) -> Bool {
+  is_only_place(@id, "id", headings)
+    and is_only_place(@zone, "zone", headings)
+    and is_only_place(@pin, "pin", headings)
+    and is_only_place(@time, "time", headings)
+    and is_optional_place(@repeat, "repeat", headings)
+    and is_optional_place(@except, "except", headings)
+    and every i: Int {
+      @ignored.has(i) == (0 <= i < headings.size and is_ignored(headings[i]))
+    }
+}
+
+fn read_layout(headings: [Text], line: Int) -> Layout {
+  claim succeeds == has_its_columns(headings)
+  claim if succeeds { result.fits(headings) }
+
+  id = find_column(headings, "id", line)
+  zone = find_column(headings, "zone", line)
+  pin = find_column(headings, "pin", line)
+  time = find_column(headings, "time", line)
+  repeat = find_optional_column(headings, "repeat", line)
+  except = find_optional_column(headings, "except", line)
+  ignored = ignored_columns(headings.size, [id, zone, pin, time, repeat, except])
+  Layout { id, zone, pin, time, repeat, except, ignored }
+}
+
+fn find_hidden_rule(headings: [Text], ignored: [Int], cells: [Text]) -> Column? {
+  proved require cells.size == headings.size
   proved require every i: Int {
-    ignored.has(i) == (0 <= i < header.size and is_ignored(header[i]))
+    ignored.has(i) == (0 <= i < headings.size and is_ignored(headings[i]))
   }
 
-  claim (result is not none) == hides_rule(header, cells)
+  claim (result is not none) == hides_rule(headings, cells)
 
   index = try ignored.first_where(at => cells[at].lower_ascii().contains("freq="))
-  Column { number: index + 1, heading: header[index].trim() }
+  Column { number: index + 1, heading: headings[index].trim() }
 }
 
 fn multiline(cells: [Text]) -> List<Text> {
   claim are_multiline(result, cells)
 
   cells.filter(cell => cell.has('\n') or cell.has('\r'))
+}
+
+fn read_row(layout: Layout, headings: [Text], cells: [Text], line: Int) -> Row {
+  proved require layout.fits(headings) and cells.size == headings.size
+  claim is_copy(result, headings, cells)
+
+  Row {
+    line,
+    id: cells[layout.id],
+    zone: cells[layout.zone],
+    pin: cells[layout.pin],
+    time: cells[layout.time],
+    repeat: if layout.repeat is some(index) { cells[index] } else { "" },
+    except: if layout.except is some(index) { cells[index] } else { "" },
+    hidden_rule: find_hidden_rule(headings, layout.ignored, cells),
+    multiline_cells: multiline(cells),
+  }
 }
 
 pub fn read(text: Str) -> Sheet {
@@ -264,46 +327,30 @@ pub fn read(text: Str) -> Sheet {
 
   // A named reader won't do, since it judges the columns and the rows that are to be ignored.
   var reader = csv.reader(text, ','), rows = List<Row>(), has_repeats = false
-  var top = Header {}
+  var header = Header {}
   {
-    header: List<Text> = if next_filled(edit reader) { copy reader.row } else { [] }
-    id = find_column(header, "id", reader.line)
-    zone = find_column(header, "zone", reader.line)
-    pin = find_column(header, "pin", reader.line)
-    time = find_column(header, "time", reader.line)
-    repeat = find_optional_column(header, "repeat", reader.line)
-    except = find_optional_column(header, "except", reader.line)
-    ignored = ignored_columns(header)
-    has_repeats = repeat is not none
-    top = Header { line: reader.line, multiline_cells: multiline(header) }
+    headings: List<Text> = if next_filled(edit reader) { copy reader.row } else { [] }
+    layout = read_layout(headings, reader.line)
+    has_repeats = layout.repeat is not none
+    header = Header { line: reader.line, multiline_cells: multiline(headings) }
 
     spec records = filled_records(csv.without_bom(text, true))
     while next_filled(edit reader) {
       invariant rows.size < records.size
         and records[rows.size + 1..] == filled_records(reader.remaining())
-      invariant every i in 0..=rows.size { records[i].size == header.size }
+      invariant every i in 0..=rows.size { records[i].size == headings.size }
       invariant every i in 0..rows.size { is_copy(rows[i], records[0], records[i + 1]) }
 
       cells = reader.row
-      if cells.size != header.size {
+      if cells.size != headings.size {
         fail Problem { line: reader.line, message: "{csv.ErrorKind.wrong_cell_count.message()}" }
       }
 
-      rows.push(Row {
-        line: reader.line,
-        id: cells[id],
-        zone: cells[zone],
-        pin: cells[pin],
-        time: cells[time],
-        repeat: if repeat is some(index) { cells[index] } else { "" },
-        except: if except is some(index) { cells[index] } else { "" },
-        hidden_rule: find_hidden_rule(header, ignored, cells),
-        multiline_cells: multiline(cells),
-      })
+      rows.push(read_row(layout, headings, cells, reader.line))
     }
   } catch mistake {
-    return Sheet { header: top, rows, has_repeats, mistake }
+    return Sheet { header, rows, has_repeats, mistake }
   }
 
-  Sheet { header: top, rows, has_repeats, mistake: none }
+  Sheet { header, rows, has_repeats, mistake: none }
 }
