@@ -32,6 +32,7 @@ fn moving_side(pin: Pin, occurrences: [Occurrence]) -> Text {
   claim every one in occurrences { result.contains(reading(pin, one)) }
 
   if occurrences.is_empty() { return "none" }
+  if occurrences is [only] { return reading(pin, only) }  // Nearly all times happen once.
   readings = occurrences.map(one => reading(pin, one))
   readings.join(" or ")
 }
@@ -111,30 +112,54 @@ fn place(entry: Entry) -> Text {
   }
 }
 
-fn dated_cells(appointment: Appointment, date: Finding) -> List<Text> {
-  pin = date.pin
-  outcome = date.outcome
-  (kind, time) = match pin {
-    :wall(wall) => ("wall", wall.text())
-    :instant(instant) => ("instant", instant_text(instant))
-  }
-
-  [
-    appointment.id,
-    appointment.zone,
-    kind,
-    time,
-    outcome.verdict.label,
-    moving_side(pin, outcome.before),
-    moving_side(pin, outcome.after),
-    note(pin, outcome),
-  ]
+// One row of the report, or its header.
+data Cells {
+  id: Text,
+  zone: Text,
+  pin: Text,
+  time: Text = "",
+  series: Text,
+  verdict: Text = "",
+  before: Text = "",
+  after: Text = "",
+  note: Text = "",
 }
 
-fn dateless_cells(appointment: Appointment) -> List<Text> {
-  kind = if appointment.pin is :wall(_) { "wall" } else { "instant" }
-  reason = "every date checked is cancelled"
-  [appointment.id, appointment.zone, kind, "", Verdict.unchanged.label, "", "", reason]
+// Only a file with a `repeat` column gets the column `series`.
+fn Cells.in_order(take self, has_repeats: Bool) -> List<Text> {
+  var ordered = List<Text>()
+  ordered.reserve(8 + Int(has_repeats))
+  ordered.append([@id, @zone, @pin, @time])
+  if has_repeats { ordered.push(@series) }
+  ordered.append([@verdict, @before, @after, @note])
+  ordered
+}
+
+fn header(has_repeats: Bool) -> List<Text> {
+  headings = Cells {
+    id: "id",
+    zone: "zone",
+    pin: "pin",
+    time: "time",
+    series: "series",
+    verdict: "verdict",
+    before: "old",
+    after: "new",
+    note: "note",
+  }
+
+  headings.in_order(has_repeats)
+}
+
+fn pin_name(pin: Pin) -> Str {
+  if pin is :wall(_) { "wall" } else { "instant" }
+}
+
+fn pinned_time(pin: Pin) -> Text {
+  match pin {
+    :wall(wall) => wall.text()
+    :instant(instant) => instant_text(instant)
+  }
 }
 
 fn row(entry: Entry, has_repeats: Bool) -> List<Text> {
@@ -164,22 +189,25 @@ fn row(entry: Entry, has_repeats: Bool) -> List<Text> {
       and result[verdict_at + 2] == ""
   }
 
-  var cells = match entry.date {
-    some(date) => dated_cells(entry.appointment, date)
-    none => dateless_cells(entry.appointment)
+  var cells = Cells {
+    id: entry.appointment.id,
+    zone: entry.appointment.zone,
+    pin: pin_name(entry.date?.pin else entry.appointment.pin),
+    series: place(entry),
   }
 
-  if has_repeats { cells.insert(series_column, place(entry)) }
-  cells
-}
+  if entry.date is some(date) {
+    cells.time = pinned_time(date.pin)
+    cells.verdict = date.outcome.verdict.label
+    cells.before = moving_side(date.pin, date.outcome.before)
+    cells.after = moving_side(date.pin, date.outcome.after)
+    cells.note = note(date.pin, date.outcome)
+  } else {
+    cells.verdict = Verdict.unchanged.label
+    cells.note = "every date checked is cancelled"
+  }
 
-// Only a file with a `repeat` column gets this one, after `time`.
-const series_column = 4
-
-fn header(has_repeats: Bool) -> List<Text> {
-  var names: List<Text> = ["id", "zone", "pin", "time", "verdict", "old", "new", "note"]
-  if has_repeats { names.insert(series_column, "series") }
-  names
+  cells.in_order(has_repeats)
 }
 
 fn summary(appointments: [Appointment]) -> Text {
