@@ -3,7 +3,7 @@ import csv
 import unicode
 import ./appointments { Appointment, Bookings }
 import ./calendar { instant_text, local_text }
-import ./findings { Finding }
+import ./findings { ListedDate }
 import ./timeline { Occurrence }
 import ./verdicts { Outcome, Pin, Verdict }
 
@@ -67,7 +67,7 @@ fn note(pin: Pin, outcome: Outcome) -> Text {
 
 // What one row of the report is about. Every series is reported, so one whose dates are all
 // cancelled gets a row with no date.
-data Entry { appointment: read Appointment, date: read Finding? }
+data Entry { appointment: read Appointment, date: read ListedDate? }
 
 spec fn row_count(appointments: [Appointment]) -> Int {
   appointments.sum(appointment => max(appointment.findings.listed.size, 1))

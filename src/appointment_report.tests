@@ -2,7 +2,7 @@ import ./calendar { WallTime }
 import ./findings { Findings }
 
 fn single(pin: Pin, outcome: Outcome) -> Appointment {
-  listed: List<Finding> = [Finding { place: 1, pin, outcome }]
+  listed: List<ListedDate> = [ListedDate { place: 1, pin, outcome }]
   Appointment {
     id: "a",
     zone: "A",

@@ -6,6 +6,9 @@ pub const seconds_per_day = 86_400
 // The last year that can be written.
 pub const max_year = 9999
 
+// Booking systems write this year for "no date yet", and in an UNTIL for "no end".
+pub const placeholder_year = 9999
+
 // An offset is a base plus a saving, and each of those is under a day.
 pub const max_offset = 2 * seconds_per_day
 

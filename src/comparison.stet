@@ -75,15 +75,15 @@ pub fn listing(old_table: Timeline, new_table: Timeline, years: Years) -> Listin
   }
 }
 
-pub type Finding = only_old | only_new | compared(Listing)
-pub data Zone { name: Text, finding: Finding }
+pub type ZoneStatus = only_old | only_new | compared(Listing)
+pub data Zone { name: Text, status: ZoneStatus }
 
 spec fn Zone.is_right(self, old_edition: Edition, new_edition: Edition, years: Years) -> Bool {
   match (old_edition.zones.get(@name), new_edition.zones.get(@name)) {
     (some(old_zone), some(new_zone)) =>
-      @finding is :compared(found) and found == listing(old_zone.timeline, new_zone.timeline, years)
-    (some(_), none) => @finding is :only_old
-    (none, some(_)) => @finding is :only_new
+      @status is :compared(found) and found == listing(old_zone.timeline, new_zone.timeline, years)
+    (some(_), none) => @status is :only_old
+    (none, some(_)) => @status is :only_new
     (none, none) => false
   }
 }
@@ -97,16 +97,16 @@ pub fn compare(old_edition: Edition, new_edition: Edition, years: Years) -> List
 
   var zones = List<Zone>()
   for name, old_zone in old_edition.zones {
-    finding: Finding = match new_edition.zones.get(name) {
+    status: ZoneStatus = match new_edition.zones.get(name) {
       some(new_zone) => :compared(listing(old_zone.timeline, new_zone.timeline, years))
       none => :only_old
     }
 
-    zones.push(Zone { name, finding })
+    zones.push(Zone { name, status })
   }
 
   for name, _ in new_edition.zones {
-    if not old_edition.zones.has(name) { zones.push(Zone { name, finding: :only_new }) }
+    if not old_edition.zones.has(name) { zones.push(Zone { name, status: :only_new }) }
   }
 
   zones

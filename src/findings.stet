@@ -1,17 +1,15 @@
 // Judges each date of an appointment, and keeps what the report needs. Most of a long series'
 // dates are unchanged, and those aren't kept.
+import ./calendar { placeholder_year }
 import ./timeline { Timeline }
 import ./verdicts { Outcome, Pin, Verdict }
 
-// Booking systems write 9999-12-31 for "no date yet".
-const placeholder_year = 9999
-
 // A date that gets a row. Places are counted from 1.
-pub data Finding { place: Int, pin: Pin, outcome: Outcome }
+pub data ListedDate { place: Int, pin: Pin, outcome: Outcome }
 
 // `last_year` is the latest year before 9999 that any date is in, listed or not. A cancelled date
 // counts only in `date_count`, so nothing is listed if they're all cancelled.
-pub data Findings { listed: List<Finding>, date_count: Size, last_year: Int? }
+pub data Findings { listed: List<ListedDate>, date_count: Size, last_year: Int? }
 
 pub spec fn Findings.has(self, verdict: Verdict) -> Bool {
   any one in @listed { one.outcome.verdict == verdict }
@@ -97,18 +95,18 @@ pub fn judge(
     }
   }
 
-  var listed = List<Finding>()
+  var listed = List<ListedDate>()
   for index, pin in dates {
     if cancelled.has(pin) { continue }
     outcome = verdicts.assess(pin, old_zone, new_zone)
     if not listed.is_empty() and outcome.verdict is :unchanged { continue }
-    finding = Finding { place: index + 1, pin, outcome }
+    date = ListedDate { place: index + 1, pin, outcome }
 
     // The first date that's left stands for the rest until one of them turns out to be affected.
     if listed.is_empty() or listed[0].outcome.verdict is :unchanged {
-      listed = [finding]
+      listed = [date]
     } else {
-      listed.push(finding)
+      listed.push(date)
     }
   }
 

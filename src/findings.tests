@@ -15,7 +15,7 @@ test "of the dates that are left, the affected or else the first get rows, and t
   old_table = old_zone.timeline()
   new_table = SmallZone { ..other_zone, initial: old_zone.initial }.timeline()
   dates = List.filled_by(count, index => Pin.wall(WallTime { seconds: first + 2 * index }))
-  alone = List.filled_by(count, index => Finding {
+  alone = List.filled_by(count, index => ListedDate {
     place: index + 1,
     pin: dates[index],
     outcome: verdicts.assess(dates[index], old_table, new_table),

@@ -159,7 +159,8 @@ fn listed_years(options: Options, inputs: Inputs) -> Years {
       and (result.last == options.first.year or not inputs.end_by(result.last - 2))
   }
 
-  last = options.last?.year else (inputs.last_named_year() + 1).clamp(options.first.year, 9999)
+  last = options.last?.year
+    else (inputs.last_named_year() + 1).clamp(options.first.year, calendar.max_year)
   Years { first: options.first.year, last }
 }
 

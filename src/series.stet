@@ -1,13 +1,11 @@
 // Turns a series into its dates: ends it where its rule or the horizon says, on its own clock.
 import time
-import ./calendar { Amount, WallTime, days_since_1970, seconds_per_day }
+import ./calendar { Amount, WallTime, days_since_1970, max_year, placeholder_year, seconds_per_day }
 import ./problems { Fault }
 import ./repeats { Repeat, max_dates }
 import ./series_days
 import ./timeline { Timeline }
 import ./verdicts { Pin }
-
-const last_year = 9999
 
 // `first` is on the series' own clock. That's a fixed offset for an instant series, and otherwise
 // its zone's clock.
@@ -23,8 +21,8 @@ pub spec fn Series.has_no_real_end(self) -> Bool {
   }
 }
 
-// The latest time on the series' clock that UNTIL and the calendar allow. `latest_time` claims what
-// that comes to for a wall series with an instant UNTIL.
+// The latest time on the series' clock that UNTIL and the calendar allow. `compute_deadline` claims
+// what that comes to for a wall series with an instant UNTIL.
 spec fn Series.deadline(self, old_zone: Timeline, new_zone: Timeline) -> Int {
   until = match @repeat.end {
     :endless | :count(_) => last_second_of(9999)
@@ -93,14 +91,14 @@ pub spec fn Series.is_sound(
     and @days(old_zone, new_zone, horizon).size <= 10_000
 }
 
-// Booking systems write an UNTIL in 9999 for "no end".
 pub fn Series.is_open(self) -> Bool {
   claim result == @has_no_real_end()
 
   match @repeat.end {
     :endless => true
     :count(_) => false
-    :until(written) | :until_utc(written) => written.seconds >= calendar.start_of_year(last_year)
+    :until(written) | :until_utc(written) =>
+      written.seconds >= calendar.start_of_year(placeholder_year)
   }
 }
 
@@ -110,7 +108,7 @@ fn end_of_year(year: time.Year) -> Int {
   calendar.start_of_year(year + 1) - 1
 }
 
-fn Series.latest_time(self, old_zone: Timeline, new_zone: Timeline) -> Int {
+fn Series.compute_deadline(self, old_zone: Timeline, new_zone: Timeline) -> Int {
   claim result == @deadline(old_zone, new_zone)
 
   // A wall time is within an instant UNTIL exactly if either clock has reached it by then.
@@ -124,7 +122,7 @@ fn Series.latest_time(self, old_zone: Timeline, new_zone: Timeline) -> Int {
   }
 
   until = match @repeat.end {
-    :endless | :count(_) => return end_of_year(last_year)
+    :endless | :count(_) => return end_of_year(max_year)
     :until(written) => written.seconds
     :until_utc(WallTime { seconds: instant }) => match @fixed_offset {
       some(offset) => instant + offset
@@ -132,7 +130,7 @@ fn Series.latest_time(self, old_zone: Timeline, new_zone: Timeline) -> Int {
     }
   }
 
-  min(until, end_of_year(last_year))
+  min(until, end_of_year(max_year))
 }
 
 fn Series.date_on(self, day: Int) -> Pin {
@@ -182,7 +180,7 @@ pub fn Series.dates(
     fail Fault { message: "the first date doesn't fit BYDAY" }
   }
 
-  var end = @latest_time(old_zone, new_zone)
+  var end = @compute_deadline(old_zone, new_zone)
   if @first.seconds > end { fail Fault { message: "the first date is after UNTIL" } }
   if @is_open() {
     year = horizon else fail Fault {

@@ -30,26 +30,26 @@ fn stretch_row(zone: Str, stretch: Stretch) -> List<Text> {
 }
 
 fn zone_rows(zone: Zone) -> List<List<Text>> {
-  claim if zone.finding is :compared(listing) {
+  claim if zone.status is :compared(listing) {
     result == listing.listed.map(stretch => stretch_row(zone.name, stretch))
   } else {
     result.is_empty()
   }
 
-  :compared(listing) = zone.finding else return []
+  :compared(listing) = zone.status else return []
   listing.listed.map(stretch => stretch_row(zone.name, stretch))
 }
 
 // Says what the zone's rows leave out.
 fn zone_remarks(zone: Zone, years: Years) -> List<Text> {
-  claim if zone.finding is :compared(listing) {
+  claim if zone.status is :compared(listing) {
     result.size == Int(listing.earlier_count > 0) + Int(listing.later is not none)
   } else {
     result.size == 1
   }
 
   name = printf.replace_control_chars(zone.name)
-  match zone.finding {
+  match zone.status {
     :only_old => ["{name} is only in the old edition, so it wasn't compared.\n"]
     :only_new => ["{name} is only in the new edition, so it wasn't compared.\n"]
     :compared(listing) => {
@@ -76,7 +76,7 @@ const agreement = "The editions agree at every second.\n"
 fn table_rows(zones: [Zone]) -> List<List<Text>> {
   claim result == [header] + zones.flat_map(zone => zone_rows(zone))
   claim (result.size == 1) == every zone in zones {
-    if zone.finding is :compared(listing) { listing.listed.is_empty() }
+    if zone.status is :compared(listing) { listing.listed.is_empty() }
   }
 
   var rows: List<List<Text>> = [header]
@@ -87,7 +87,7 @@ fn table_rows(zones: [Zone]) -> List<List<Text>> {
 fn all_remarks(zones: [Zone], years: Years) -> List<Text> {
   claim result == zones.flat_map(zone => zone_remarks(zone, years))
   claim result.is_empty() == every zone in zones {
-    zone.finding is :compared(listing) and listing.earlier_count == 0 and listing.later is none
+    zone.status is :compared(listing) and listing.earlier_count == 0 and listing.later is none
   }
 
   var remarks = List<Text>()
@@ -97,7 +97,7 @@ fn all_remarks(zones: [Zone], years: Years) -> List<Text> {
 
 pub fn stretches_section(zones: [Zone], years: Years) -> Text {
   claim (result == agreement)
-    == every zone in zones { zone.finding is :compared(listing) and listing.is_empty() }
+    == every zone in zones { zone.status is :compared(listing) and listing.is_empty() }
   claim if table_rows(zones).size > 1 {
     result.contains(unicode.format_table(table_rows(zones), []))
   }
