@@ -1,12 +1,15 @@
 // These tests run the real main on a simulated machine.
 import server/scenarios { CommandResult, run_command, write_file }
 
-const old_rules: [u8] = embed "../examples/old.rules"
-const new_rules: [u8] = embed "../examples/new.rules"
-const example_appointments: [u8] = embed "../examples/appointments.csv"
+pub const old_rules: [u8] = embed "../examples/old.rules"
+pub const new_rules: [u8] = embed "../examples/new.rules"
+pub const example_appointments: [u8] = embed "../examples/appointments.csv"
 
-fn with_examples(scene: fn()) {
-  scenarios.run(main, autostart: false, () => {
+pub fn with_no_files(scene: fn()) { scenarios.run(main, autostart: false, scene: scene) }
+
+// Starts with the examples in the files "old", "new" and "booked".
+pub fn with_examples(scene: fn()) {
+  with_no_files(() => {
     write_file("old", old_rules)
     write_file("new", new_rules)
     write_file("booked", example_appointments)
@@ -14,11 +17,11 @@ fn with_examples(scene: fn()) {
   })
 }
 
-fn refused(message: Str) -> CommandResult {
+pub fn refused(message: Str) -> CommandResult {
   CommandResult { exit_code: 2, stderr: "zonediff: {message}\n" }
 }
 
-const example_stretches = """
+pub const example_stretches = """
   Stretches where the editions disagree
   zone              from                  until                 old     new
   America/New_York  2028-03-12T07:00:00Z  2028-04-02T07:00:00Z  -05:00  -04:00
@@ -68,7 +71,7 @@ test "a range of one year is the same as that year" with scenarios {
       save +00:00 on the last Sunday in October at 02:00 in 2028
 
     """
-  with_examples(() => {
+  with_no_files(() => {
     write_file("old", one_summer)
     write_file("new", one_summer.replace("in 2028", "from 2028 through 2028"))
     expect run_command("old new")
@@ -133,7 +136,7 @@ test "by default the list ends a year after the latest that any file names" with
   years = List.filled_by(5, index => if index == latest { 2040 } else { 2030 })
   summer = "save +01:00 on May 1 at 00:00 from 2020\nsave +00:00 on June 1 at 00:00 from 2020"
   ending = "save +00:00 on June 1 at 00:00"
-  with_examples(() => {
+  with_no_files(() => {
     write_file(
       "old",
       "zone B\nbase +00:00\n{ending} from 2020 through {years[0]}\nzone A\nbase +00:00",
@@ -167,7 +170,7 @@ test "a row of the wrong width is named by its line, and not by its place" with 
     b,Asia/Tokyo,wall,2028-03-20 10:00,room 2, upstairs
 
     """
-  with_examples(() => {
+  with_no_files(() => {
     write_file("tokyo", "zone Asia/Tokyo\n  base +09:00\n")
     write_file("booked", booked)
     expect run_command("tokyo tokyo booked")
@@ -239,7 +242,7 @@ test "--tables puts both tables before the stretches" with scenarios {
 }
 
 test "a time that the new rules repeat twice is reported with all three instants" with scenarios {
-  with_examples(() => {
+  with_no_files(() => {
     write_file("old", "zone A\nbase +02:00")
     write_file(
       "new",
@@ -278,7 +281,7 @@ fn sydney_starts_late(edition: Str) -> Text {
 }
 
 test "an appointment in a summer that no line began is refused" with scenarios {
-  with_examples(() => {
+  with_no_files(() => {
     write_file("old", sydney(2028, "April"))
     write_file("new", sydney(2028, "March"))
     write_file("booked", scan)
@@ -311,7 +314,7 @@ test "rules that start a year earlier give verdicts, and another zone isn't held
     4 appointments: 3 unchanged, 1 shifted, 0 newly ambiguous, 0 now impossible
 
     """
-  with_examples(() => {
+  with_no_files(() => {
     write_file("old", sydney(2027, "April") + tokyo)
     write_file("new", sydney(2027, "March") + tokyo)
     write_file("booked", scan + others)
@@ -326,7 +329,7 @@ test "the edition that's named is the one that starts too late for the row" with
     early,Australia/Sydney,instant,2029-01-01T10:59:59+11:00
 
     """
-  with_examples(() => {
+  with_no_files(() => {
     write_file("old", sydney(2020, "April"))
     write_file("new", sydney(2028, "March"))
     write_file("booked", booked)
@@ -348,7 +351,7 @@ test "a zone whose first summer really begins in 2028 doesn't start late" with s
     party,Australia/Sydney,wall,2028-12-20T19:00:00,shifted,2028-12-20T09:00:00Z,2028-12-20T08:00:00Z,happens 1h earlier
 
     """
-  with_examples(() => {
+  with_no_files(() => {
     write_file("old", "zone Australia/Sydney\n  base +10:00\n")
     write_file("new", first_summer)
     write_file("booked", scan + "party,Australia/Sydney,wall,2028-12-20 19:00\n")
@@ -364,7 +367,7 @@ test "the stretches of a zone that starts late follow its rules as written" with
     Australia/Sydney has 7,970 more stretches after 2029, from 2030-03-02T16:00:00Z.
 
     """
-  with_examples(() => {
+  with_no_files(() => {
     write_file("old", sydney(2028, "April"))
     write_file("new", sydney(2028, "March"))
     expect run_command("old new") == CommandResult { stdout: expected }
@@ -396,14 +399,6 @@ test "a placeholder date keeps its row and its verdict, and counts in the exit c
 
     """
   expected = """
-    Stretches where the editions disagree
-    zone              from                  until                 old     new
-    America/New_York  2028-03-12T07:00:00Z  2028-04-02T07:00:00Z  -05:00  -04:00
-    America/New_York  2028-10-29T06:00:00Z  2028-11-05T06:00:00Z  -05:00  -04:00
-    America/New_York  2029-03-11T07:00:00Z  2029-04-01T07:00:00Z  -05:00  -04:00
-    America/New_York  2029-10-28T06:00:00Z  2029-11-04T06:00:00Z  -05:00  -04:00
-    America/New_York has 15,940 more stretches after 2029, from 2030-03-10T07:00:00Z.
-
     Appointments
     id       zone              pin      time                   verdict    old                        new                        note
     picnic   America/New_York  wall     2028-07-04T12:00:00    unchanged  2028-07-04T16:00:00Z       2028-07-04T16:00:00Z
@@ -413,11 +408,12 @@ test "a placeholder date keeps its row and its verdict, and counts in the exit c
     4 appointments: 3 unchanged, 1 shifted, 0 newly ambiguous, 0 now impossible
 
     """
-  with_examples(() => {
+  with_no_files(() => {
     write_file("old", april_to_october)
     write_file("new", march_to_november)
     write_file("booked", booked)
-    expect run_command("old new booked") == CommandResult { exit_code: 1, stdout: expected }
+    expect run_command("old new booked")
+      == CommandResult { exit_code: 1, stdout: "{example_stretches}\n{expected}" }
   })
 }
 
@@ -440,7 +436,7 @@ test "only an appointment in 9999 or later is left out of the years to list" wit
     ("wall,9999-12-31 00:00", "in 2028", " --through 9999", "9999"),
     ("wall,9999-12-31 00:00", "in 2028", " --from 3000", "3000"),
   )
-  with_examples(() => { expect last_listed(pinned, rule_years, flags) == last })
+  with_no_files(() => { expect last_listed(pinned, rule_years, flags) == last })
 }
 
 test "a series gets a row for each date that moves, and its last date lengthens the list"
@@ -464,7 +460,7 @@ test "a series gets a row for each date that moves, and its last date lengthens 
     America/New_York  2031-03-09T07:00:00Z  2031-04-06T07:00:00Z  -05:00  -04:00
     America/New_York  2031-10-26T06:00:00Z  2031-11-02T06:00:00Z  -05:00  -04:00
     America/New_York has 15,936 more stretches after 2031, from 2032-03-14T07:00:00Z.
-    
+
     Appointments
     id      zone              pin   time                 series    verdict    old                   new                   note
     physio  America/New_York  wall  2028-03-14T09:00:00  11 of 52  shifted    2028-03-14T14:00:00Z  2028-03-14T13:00:00Z  happens 1h earlier
@@ -490,14 +486,6 @@ test "the summary counts a series once, under its worst verdict" with scenarios 
 
     """
   expected = """
-    Stretches where the editions disagree
-    zone              from                  until                 old     new
-    America/New_York  2028-03-12T07:00:00Z  2028-04-02T07:00:00Z  -05:00  -04:00
-    America/New_York  2028-10-29T06:00:00Z  2028-11-05T06:00:00Z  -05:00  -04:00
-    America/New_York  2029-03-11T07:00:00Z  2029-04-01T07:00:00Z  -05:00  -04:00
-    America/New_York  2029-10-28T06:00:00Z  2029-11-04T06:00:00Z  -05:00  -04:00
-    America/New_York has 15,940 more stretches after 2029, from 2030-03-10T07:00:00Z.
-    
     Appointments
     id        zone              pin   time                 series  verdict          old                   new                                           note
     backup    America/New_York  wall  2028-03-12T02:30:00  2 of 6  now impossible   2028-03-12T07:30:00Z  none                                          the clock skips this time
@@ -512,7 +500,8 @@ test "the summary counts a series once, under its worst verdict" with scenarios 
     """
   with_examples(() => {
     write_file("booked", booked)
-    expect run_command("old new booked") == CommandResult { exit_code: 1, stdout: expected }
+    expect run_command("old new booked")
+      == CommandResult { exit_code: 1, stdout: "{example_stretches}\n{expected}" }
   })
 }
 
@@ -567,7 +556,8 @@ test "a day that the calendar lacks isn't counted, and one that's named twice co
   })
 }
 
-test "a wall series reads an instant UNTIL in the edition that makes it later" with scenarios {
+test "a wall date is within an instant UNTIL if either edition's clock has reached it"
+    with scenarios {
   booked = """
     id,zone,pin,time,repeat
     course,America/New_York,wall,2028-03-07 09:00,FREQ=WEEKLY;UNTIL=20280321T130000Z
@@ -604,7 +594,7 @@ test "--horizon ends just the open series, and the report says so" with scenario
     America/New_York  2028-03-12T07:00:00Z  2028-04-02T07:00:00Z  -05:00  -04:00
     America/New_York  2028-10-29T06:00:00Z  2028-11-05T06:00:00Z  -05:00  -04:00
     America/New_York has 15,942 more stretches after 2028, from 2029-03-11T07:00:00Z.
-    
+
     Appointments
     id       zone              pin      time                  series      verdict    old                        new                        note
     checkup  America/New_York  wall     2028-03-20T09:00:00   2 of 3+     shifted    2028-03-20T14:00:00Z       2028-03-20T13:00:00Z       happens 1h earlier
@@ -729,14 +719,6 @@ test "a cancelled date gets no row, and the others keep their places" with scena
 
     """
   expected = """
-    Stretches where the editions disagree
-    zone              from                  until                 old     new
-    America/New_York  2028-03-12T07:00:00Z  2028-04-02T07:00:00Z  -05:00  -04:00
-    America/New_York  2028-10-29T06:00:00Z  2028-11-05T06:00:00Z  -05:00  -04:00
-    America/New_York  2029-03-11T07:00:00Z  2029-04-01T07:00:00Z  -05:00  -04:00
-    America/New_York  2029-10-28T06:00:00Z  2029-11-04T06:00:00Z  -05:00  -04:00
-    America/New_York has 15,940 more stretches after 2029, from 2030-03-10T07:00:00Z.
-
     Appointments
     id      zone              pin   time                 series    verdict    old                   new                   note
     physio  America/New_York  wall  2028-03-21T09:00:00  12 of 52  shifted    2028-03-21T14:00:00Z  2028-03-21T13:00:00Z  happens 1h earlier
@@ -748,7 +730,8 @@ test "a cancelled date gets no row, and the others keep their places" with scena
     """
   with_examples(() => {
     write_file("booked", booked)
-    expect run_command("old new booked") == CommandResult { exit_code: 1, stdout: expected }
+    expect run_command("old new booked")
+      == CommandResult { exit_code: 1, stdout: "{example_stretches}\n{expected}" }
   })
 }
 
@@ -761,14 +744,6 @@ test "cancelled days may be stale, repeated or in any order, and leave the exit 
 
     """
   expected = """
-    Stretches where the editions disagree
-    zone              from                  until                 old     new
-    America/New_York  2028-03-12T07:00:00Z  2028-04-02T07:00:00Z  -05:00  -04:00
-    America/New_York  2028-10-29T06:00:00Z  2028-11-05T06:00:00Z  -05:00  -04:00
-    America/New_York  2029-03-11T07:00:00Z  2029-04-01T07:00:00Z  -05:00  -04:00
-    America/New_York  2029-10-28T06:00:00Z  2029-11-04T06:00:00Z  -05:00  -04:00
-    America/New_York has 15,940 more stretches after 2029, from 2030-03-10T07:00:00Z.
-
     Appointments
     id      zone              pin   time                 series  verdict    old                   new                   note
     physio  America/New_York  wall  2028-02-29T09:00:00  1 of 6  unchanged  2028-02-29T14:00:00Z  2028-02-29T14:00:00Z
@@ -778,7 +753,8 @@ test "cancelled days may be stale, repeated or in any order, and leave the exit 
     """
   with_examples(() => {
     write_file("booked", booked)
-    expect run_command("old new booked") == CommandResult { exit_code: 0, stdout: expected }
+    expect run_command("old new booked")
+      == CommandResult { exit_code: 0, stdout: "{example_stretches}\n{expected}" }
   })
 }
 
@@ -942,7 +918,7 @@ test "cancelling dates takes out their rows, and changes no other date that move
   rows = ["wall,{times[0]}", "instant,{times[0]}-11:00", "instant,{times[0]}+13:45"].map(
     pinned => "a,America/New_York,{pinned},FREQ=DAILY;INTERVAL={interval};COUNT={times.size},"
   )
-  with_examples(() => {
+  with_no_files(() => {
     write_file("old", old_rules.replace("2020", "1960"))
     write_file("new", new_rules.replace("2020 through", "1970 through"))
     write_file("whole", header + rows.join("\n"))
@@ -1013,7 +989,7 @@ test "lines that make one change together, or a late start, aren't idle" with sc
     sao,America/Sao_Paulo,wall,2029-07-02T09:00:00,unchanged,2029-07-02T12:00:00Z,2029-07-02T12:00:00Z,
 
     """
-  with_examples(() => {
+  with_no_files(() => {
     write_file("old", paris + sao_paulo)
     write_file("new", paris_until_2028 + sao_paulo)
     write_file("booked", booked)
@@ -1061,7 +1037,7 @@ type Digits = List<Digit> where 1 <= it.size <= 5
 test "an option takes just the years that the rules do" (sign: YearSign, digits: Digits)
     with scenarios {
   year = sign.written + digits.map(digit => "{digit}").join("")
-  with_examples(() => {
+  with_no_files(() => {
     write_file("rules", "zone A\nbase +00:00\nbase +01:00 on May 1 at 00:00 in {year}")
     write_file("plain", "zone A\nbase +00:00")
     is_year = sign is :absent and digits.size == 4
@@ -1193,7 +1169,7 @@ test "--tables lists just the chosen years, with no transition where summer time
     Example/City has 7,969 more stretches after 2030, from 2031-10-26T01:00:00Z.
 
     """
-  with_examples(() => {
+  with_no_files(() => {
     write_file("old", yearly)
     write_file("new", permanent)
     expect run_command("old new --tables --from 2029 --through 2030")
@@ -1215,7 +1191,7 @@ test "zones come in the old edition's order, and those that one edition lacks ar
     Added is only in the new edition, so it wasn't compared.
 
     """
-  with_examples(() => {
+  with_no_files(() => {
     write_file("old", concat([
       "zone Gone\n  base +00:00\nzone Africa/Monrovia\n  base -00:44:30\n",
       old_rules,
@@ -1254,7 +1230,7 @@ test "a note says if a time was already impossible or ambiguous" with scenarios 
     e,Isle,instant,2028-10-29T01:15:00Z,shifted,2028-10-29T01:15:00+00:00,2028-10-29T01:45:00+00:30,30m later on the clock
 
     """
-  with_examples(() => {
+  with_no_files(() => {
     write_file("old", isle)
     write_file("new", isle.replace("+01:00", "+00:30"))
     write_file("booked", booked)

@@ -43,7 +43,7 @@ test "UNTIL includes its day or its second, on the series' clock" {
     == "the first date is after UNTIL"
 }
 
-test "a wall series reads an instant UNTIL in the edition that makes it later" {
+test "a wall date is within an instant UNTIL if either edition's clock has reached it" {
   first = "2028-03-11 09:00"
   expect extent(first, none, ";UNTIL=20280313T130000Z", none) == "3 to 2028-03-13T09:00:00"
   expect extent(first, none, ";UNTIL=20280313T125959Z", none) == "2 to 2028-03-12T09:00:00"
