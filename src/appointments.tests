@@ -2,9 +2,11 @@ import csv
 import time
 import ./calendar { WallTime }
 import ./compiler { Part, Reference }
+import ./messages { starts_too_late, swallowed }
 
 const plain_old = "zone A\nbase +00:00\nzone Gone\nbase +00:00"
 const plain_new = "zone A\nbase +01:00\nzone Added\nbase +00:00"
+const late_zone = "\nzone Late\nbase +00:00\nsave +00:00 on May 1 at 00:00 in 2028"
 
 fn read(text: Str, old_rules: Str = plain_old, new_rules: Str = plain_new) -> List<Appointment> {
   assess_all(text, editions.read(old_rules), editions.read(new_rules), horizon: none).appointments
@@ -16,6 +18,10 @@ fn refusals(text: Str, old_rules: Str = plain_old, new_rules: Str = plain_new) -
   }
 
   []
+}
+
+fn refusals_with_late_zone(text: Str) -> List<Text> {
+  refusals(text, plain_old + late_zone, plain_new + late_zone)
 }
 
 test "a spreadsheet's export is read, whatever its other columns and their order" {
@@ -116,7 +122,6 @@ test "a file may have one repeat column, wherever it stands, and no more" {
 }
 
 test "every bad series is named, with one message" {
-  late = "\nzone Late\nbase +00:00\nsave +00:00 on May 1 at 00:00 in 2028"
   text = """
     id,zone,pin,time,repeat
     a,A,wall,2028-01-01 10:00,FREQ=DAILY;;COUNT=0
@@ -130,10 +135,9 @@ test "every bad series is named, with one message" {
     h,A,wall,9999-12-31 10:00,FREQ=DAILY;UNTIL=99991231
     ,,,,FREQ=DAILY;COUNT=2
     """
-  expect refusals(text, plain_old + late, plain_new + late) == [
+  expect refusals_with_late_zone(text) == [
     "2: the repeat rule has an empty part",
-    `4: the old edition starts "Late" too late: in 2028, a line ends a saving that no line began, `
-      + "so start the rules earlier or, if there really was no saving to end, start that line later",
+    "4: {starts_too_late("old", "Late", 2028)}",
     `5: the new edition has no zone "Gone"`,
     "6: the first date doesn't fit BYDAY",
     "7: the first date doesn't fit BYDAY",
@@ -153,7 +157,6 @@ test "a file may have one except column, even with no repeat column, and no more
 }
 
 test "a bad except cell gets one message, and cancelling a date mends no bad series" {
-  late = "\nzone Late\nbase +00:00\nsave +00:00 on May 1 at 00:00 in 2028"
   text = """
     id,zone,pin,time,repeat,except
     a,A,wall,2028-01-01 10:00,FREQ=DAILY;COUNT=2,"2028-01-01,,x"
@@ -165,14 +168,13 @@ test "a bad except cell gets one message, and cancelling a date mends no bad ser
     f,Late,wall,2028-12-31 10:00,FREQ=DAILY;COUNT=2,2028-12-31
     ,,,,,2028-01-01
     """
-  expect refusals(text, plain_old + late, plain_new + late) == [
+  expect refusals_with_late_zone(text) == [
     `2: expected a day such as 2028-03-14 in "except", but found ""`,
     `3: "except" has to be blank for a single appointment`,
     "4: the first date is after UNTIL",
     "5: the first date doesn't fit BYDAY",
     "7: the series has more than 10,000 dates",
-    `8: the old edition starts "Late" too late: in 2028, a line ends a saving that no line began, `
-      + "so start the rules earlier or, if there really was no saving to end, start that line later",
+    "8: {starts_too_late("old", "Late", 2028)}",
     "9: the id is blank",
   ]
 }
@@ -267,7 +269,7 @@ test "a row is refused just if an edition starts its zone late, in its year or a
     for pinned in ends_of_year(year) {
       rows.append(["b,B,{pinned}", "a,A,{pinned}"])
       if blamed is some((edition, some(late))) {
-        expected.push("{rows.size}: the {edition} edition starts \"A\" too late: in {late}")
+        expected.push("{rows.size}: {starts_too_late(edition, "A", late)}")
       }
     }
   }
@@ -277,7 +279,7 @@ test "a row is refused just if an edition starts its zone late, in its year or a
     "zone A\n{old_story.rules()}zone B\nbase +00:00",
     "zone B\nbase +00:00\nzone A\n{new_story.rules()}",
   )
-  expect found.map(message => "{message.cut(',').0}") == expected
+  expect found == expected
 }
 
 // A file is drawn a row at a time, and its lines are counted as it's written.
@@ -326,8 +328,7 @@ fn add_row(edit text: Text, layout: Layout, cells: Str) -> Int {
 }
 
 fn refused_lines(text: Str) -> List<Int> {
-  late = "\nzone Late\nbase +00:00\nsave +00:00 on May 1 at 00:00 in 2028"
-  refusals(text, plain_old + late, plain_new + late)
+  refusals_with_late_zone(text)
     .map(message => message.cut(':').0.to_int() else panic("a refusal begins with its line"))
 }
 
@@ -410,9 +411,6 @@ test "a single appointment is refused just for the first ignored cell with a rul
     expect found.is_empty()
   }
 }
-
-const swallowed =
-  "a quote may have swallowed a row, since a cell of several lines has a pin and a zone in it"
 
 type Ranks = [u8; 6]
 type ColumnIndex = Int where 0 <= it < 6

@@ -1,5 +1,6 @@
 // These tests run the real main on a simulated machine.
 import server/scenarios { CommandResult, run_command, write_file }
+import ./messages { starts_too_late, swallowed }
 
 pub const old_rules: [u8] = embed "../examples/old.rules"
 pub const new_rules: [u8] = embed "../examples/new.rules"
@@ -274,18 +275,13 @@ fn sydney(first_year: Int, month: Str) -> Text {
 
 const scan = "id,zone,pin,time\nscan,Australia/Sydney,wall,2028-03-20 09:00\n"
 
-fn sydney_starts_late(edition: Str) -> Text {
-  "the {edition} edition starts \"Australia/Sydney\" too late: in 2028, a line ends a saving that "
-    + "no line began, so start the rules earlier or, if there really was no saving to end, start "
-    + "that line later"
-}
-
 test "an appointment in a summer that no line began is refused" with scenarios {
   with_no_files(() => {
     write_file("old", sydney(2028, "April"))
     write_file("new", sydney(2028, "March"))
     write_file("booked", scan)
-    expect run_command("old new booked") == refused("booked:2: {sydney_starts_late("old")}")
+    expect run_command("old new booked")
+      == refused("booked:2: {starts_too_late("old", "Australia/Sydney", 2028)}")
   })
 }
 
@@ -333,7 +329,8 @@ test "the edition that's named is the one that starts too late for the row" with
     write_file("old", sydney(2020, "April"))
     write_file("new", sydney(2028, "March"))
     write_file("booked", booked)
-    expect run_command("old new booked --csv") == refused("booked:3: {sydney_starts_late("new")}")
+    expect run_command("old new booked --csv")
+      == refused("booked:3: {starts_too_late("new", "Australia/Sydney", 2028)}")
   })
 }
 
@@ -1052,9 +1049,6 @@ test "an option takes just the years that the rules do" (sign: YearSign, digits:
     }
   })
 }
-
-const swallowed =
-  "a quote may have swallowed a row, since a cell of several lines has a pin and a " + "zone in it"
 
 test "two ditto marks don't hide the row between them" with scenarios {
   in_last_column = """
