@@ -1,4 +1,5 @@
-// These tests run the real main on a simulated machine.
+// These tests run the real main on a simulated machine. This file has the helpers for that, and the
+// tests of the example and the exit code. Each other subject has a file in end_to_end/.
 import server/scenarios { CommandResult, run_command, write_file }
 import ./messages { starts_too_late, swallowed }
 
@@ -39,21 +40,6 @@ test "the example's stretches" with scenarios {
   })
 }
 
-test "--from and --through choose the years" with scenarios {
-  with_examples(() => {
-    expect run_command("old new --from 9999").stdout.lines()[2..] == [
-      "America/New_York  9999-03-14T07:00:00Z  9999-04-04T07:00:00Z  -05:00  -04:00",
-      "America/New_York  9999-10-31T06:00:00Z  9999-11-07T06:00:00Z  -05:00  -04:00",
-      "America/New_York has 15,942 more stretches before 9999.",
-    ]
-    expect run_command("old new --through 2027").stdout.lines()[1..]
-      == ["America/New_York has 15,944 more stretches after 2027, from 2028-03-12T07:00:00Z."]
-
-    backward = run_command("old new --from 2030 --through 2029")
-    expect backward.exit_code == 2 and backward.stderr.contains("--from is after --through")
-  })
-}
-
 test "rules that can't be read are refused, with the file and the line" with scenarios {
   with_examples(() => {
     write_file("bad", "zone A\nbase")
@@ -61,22 +47,6 @@ test "rules that can't be read are refused, with the file and the line" with sce
     expect run_command("bad new") == refused(
       "bad:2: expected a signed amount under a day, such as +01:00, but found the end of the line"
     )
-  })
-}
-
-test "a range of one year is the same as that year" with scenarios {
-  one_summer = """
-    zone America/New_York
-      base -05:00
-      save +01:00 on the first Sunday in April at 02:00 in 2028
-      save +00:00 on the last Sunday in October at 02:00 in 2028
-
-    """
-  with_no_files(() => {
-    write_file("old", one_summer)
-    write_file("new", one_summer.replace("in 2028", "from 2028 through 2028"))
-    expect run_command("old new")
-      == CommandResult { stdout: "The editions agree at every second.\n" }
   })
 }
 
@@ -120,37 +90,6 @@ test "one affected appointment of any kind makes the exit code 1, wherever it st
     expect table.exit_code == 1 and table.stdout.contains("2 unchanged")
     expect table.stdout.contains("1 {verdict}")
     expect run_command("old new some --csv").exit_code == 1
-  })
-}
-
-test "a late appointment extends the list, and no verdict depends on the list" with scenarios {
-  with_examples(() => {
-    write_file("late", "id,zone,pin,time\na,America/New_York,wall,2100-03-14 02:00\n")
-    expect run_command("old new late").stdout.contains("2100-03-14T07:00:00Z  2100-04-04T07:00:00Z")
-    expect run_command("old new late --through 2000").stdout.contains("1 now impossible")
-  })
-}
-
-test "by default the list ends a year after the latest that any file names" with scenarios {
-  // Each of these names the year 2040 in turn, and the rest name 2030.
-  latest = each(0..5)
-  years = List.filled_by(5, index => if index == latest { 2040 } else { 2030 })
-  summer = "save +01:00 on May 1 at 00:00 from 2020\nsave +00:00 on June 1 at 00:00 from 2020"
-  ending = "save +00:00 on June 1 at 00:00"
-  with_no_files(() => {
-    write_file(
-      "old",
-      "zone B\nbase +00:00\n{ending} from 2020 through {years[0]}\nzone A\nbase +00:00",
-    )
-    write_file(
-      "new",
-      "zone A\nbase +00:00\n{ending} from {years[1]}\n{ending} in {years[2]}\n{summer}",
-    )
-    write_file(
-      "some",
-      "id,zone,pin,time\na,A,wall,{years[3]}-12-31 23:59\nb,A,instant,{years[4]}-01-01T00:00Z\nc,A,wall,2025-01-01 00:00\n",
-    )
-    expect run_command("old new some").stdout.contains("A has 7,958 more stretches after 2041,")
   })
 }
 
@@ -228,17 +167,6 @@ test "--csv prints only the appointments, with their ids intact" with scenarios 
       """
     expect run_command("old new one --csv") == CommandResult { exit_code: 1, stdout: expected }
     expect run_command("old new --csv") == refused("--csv needs APPOINTMENTS (see --help)")
-  })
-}
-
-test "--tables puts both tables before the stretches" with scenarios {
-  with_examples(() => {
-    sections = run_command("old new --tables").stdout.split_text("\n\n").list()
-    expect sections.size == 3 and sections[2] == example_stretches
-    expect sections[0].contains("2028-04-02T07:00:00Z  -04:00")
-    expect sections[1].contains("2028-03-12T07:00:00Z  -04:00")
-    expect run_command("old new booked --tables --csv")
-      == refused("--csv can't be used with --tables (see --help)")
   })
 }
 
@@ -369,71 +297,6 @@ test "the stretches of a zone that starts late follow its rules as written" with
     write_file("new", sydney(2028, "March"))
     expect run_command("old new") == CommandResult { stdout: expected }
   })
-}
-
-test "a placeholder date keeps its row and its verdict, and counts in the exit code"
-    with scenarios {
-  april_to_october = """
-    zone America/New_York
-      base -05:00
-      save +01:00 on the first Sunday in April at 02:00 from 2028
-      save +00:00 on the last Sunday in October at 02:00 from 2028
-
-    """
-  march_to_november = """
-    zone America/New_York
-      base -05:00
-      save +01:00 on the second Sunday in March at 02:00 from 2028
-      save +00:00 on the first Sunday in November at 02:00 from 2028
-
-    """
-  booked = """
-    id,zone,pin,time
-    picnic,America/New_York,wall,2028-07-04 12:00
-    undated,America/New_York,wall,9999-12-31 00:00
-    last,America/New_York,instant,9999-12-31T23:59-05:00
-    far,America/New_York,wall,9999-03-20 09:00
-
-    """
-  expected = """
-    Appointments
-    id       zone              pin      time                   verdict    old                        new                        note
-    picnic   America/New_York  wall     2028-07-04T12:00:00    unchanged  2028-07-04T16:00:00Z       2028-07-04T16:00:00Z
-    undated  America/New_York  wall     9999-12-31T00:00:00    unchanged  9999-12-31T05:00:00Z       9999-12-31T05:00:00Z
-    last     America/New_York  instant  10000-01-01T04:59:00Z  unchanged  9999-12-31T23:59:00-05:00  9999-12-31T23:59:00-05:00
-    far      America/New_York  wall     9999-03-20T09:00:00    shifted    9999-03-20T14:00:00Z       9999-03-20T13:00:00Z       happens 1h earlier
-    4 appointments: 3 unchanged, 1 shifted, 0 newly ambiguous, 0 now impossible
-
-    """
-  with_no_files(() => {
-    write_file("old", april_to_october)
-    write_file("new", march_to_november)
-    write_file("booked", booked)
-    expect run_command("old new booked")
-      == CommandResult { exit_code: 1, stdout: "{example_stretches}\n{expected}" }
-  })
-}
-
-// The last year to list for one appointment, in a zone at +11:00 whose rules name these years.
-fn last_listed(pinned: Str, rule_years: Str, flags: Str) -> Text {
-  write_file("rules", "zone A\nbase +10:00\nbase +11:00 on May 1 at 00:00 {rule_years}")
-  write_file("one", "id,zone,pin,time\na,A,{pinned}\n")
-  title = copy run_command("rules rules one --tables{flags}").stdout.lines()[0]
-  title.trim_prefix("Transitions in the old edition, through ")
-}
-
-test "only an appointment in 9999 or later is left out of the years to list" with scenarios {
-  (pinned, rule_years, flags, last) = each(
-    ("wall,9998-12-31 23:59:59", "in 2028", "", "9999"),
-    ("wall,9999-01-01 00:00", "in 2028", "", "2029"),
-    ("instant,9999-01-01T10:59:59+11:00", "in 2028", "", "9999"),
-    ("instant,9998-12-31T19:00-05:00", "in 2028", "", "2029"),
-    ("instant,9999-12-31T23:59-05:00", "in 2028", "", "2029"),
-    ("wall,9999-12-31 00:00", "from 2028 through 9999", "", "9999"),
-    ("wall,9999-12-31 00:00", "in 2028", " --through 9999", "9999"),
-    ("wall,9999-12-31 00:00", "in 2028", " --from 3000", "3000"),
-  )
-  with_no_files(() => { expect last_listed(pinned, rule_years, flags) == last })
 }
 
 test "a series gets a row for each date that moves, and its last date lengthens the list"
@@ -664,15 +527,6 @@ test "unchanged series exit with 0, and only an open one brings up the horizon" 
     expect outcome.stdout.ends_with(
       "\n1 appointment: 1 unchanged, 0 shifted, 0 newly ambiguous, 0 now impossible\n{ending}"
     )
-  })
-}
-
-test "a series' dates lengthen the list, but for those in 9999" with scenarios {
-  with_examples(() => {
-    row = "a,Asia/Tokyo,wall,3999-06-01 10:00,FREQ=YEARLY;INTERVAL=3000;COUNT=3"
-    write_file("booked", "id,zone,pin,time,repeat\n{row}\n")
-    table = run_command("old new booked --from 6990").stdout
-    expect table.contains("more stretches after 7000,") and table.contains("1 of 3")
   })
 }
 
@@ -1009,47 +863,6 @@ test "a repeat rule under another heading is refused" with scenarios {
   })
 }
 
-test "a short year doesn't cut an open series down to its first date" with scenarios {
-  booked = """
-    id,zone,pin,time,repeat
-    physio,America/New_York,wall,2028-01-04 09:00,FREQ=WEEKLY
-
-    """
-  with_examples(() => {
-    write_file("booked", booked)
-    expect run_command("old new booked --csv --horizon 30")
-      == refused("--horizon must be a year of four digits (see --help)")
-  })
-}
-
-table YearSign | written: Str {
-  absent       | ""
-  plus         | "+"
-  minus        | "-"
-}
-
-type Digit = Int where 0 <= it <= 9
-type Digits = List<Digit> where 1 <= it.size <= 5
-
-test "an option takes just the years that the rules do" (sign: YearSign, digits: Digits)
-    with scenarios {
-  year = sign.written + digits.map(digit => "{digit}").join("")
-  with_no_files(() => {
-    write_file("rules", "zone A\nbase +00:00\nbase +01:00 on May 1 at 00:00 in {year}")
-    write_file("plain", "zone A\nbase +00:00")
-    is_year = sign is :absent and digits.size == 4
-    expect run_command("rules rules").exit_code == if is_year { 0 } else { 2 }
-    for option in ["--from", "--through", "--horizon"] {
-      expect run_command("plain plain {option} {year}")
-        == if is_year {
-          CommandResult { stdout: "The editions agree at every second.\n" }
-        } else {
-          refused("{option} must be a year of four digits (see --help)")
-        }
-    }
-  })
-}
-
 test "two ditto marks don't hide the row between them" with scenarios {
   in_last_column = """
     id,zone,pin,time,room
@@ -1122,79 +935,6 @@ test "an instant UNTIL keeps a date that either clock has reached, even if it's 
   with_examples(() => {
     write_file("booked", booked)
     expect run_command("old new booked --csv") == CommandResult { exit_code: 1, stdout: expected }
-  })
-}
-
-test "--tables lists just the chosen years, with no transition where summer time becomes the base"
-    with scenarios {
-  yearly = """
-    zone Example/City
-      base +01:00
-      save +01:00 on the last Sunday in March at 01:00 utc from 2020
-      save +00:00 on the last Sunday in October at 02:00 standard from 2020
-
-    """
-  permanent = """
-    zone Example/City
-      base +01:00
-      save +01:00 on the last Sunday in March at 01:00 utc from 2020 through 2029
-      save +00:00 on the last Sunday in October at 03:00 from 2020 through 2029
-      base +02:00 on October 28 at 03:00 in 2029
-
-    """
-  expected = """
-    Transitions in the old edition, through 2030
-    zone          from                  offset  clock before         clock after
-    Example/City  at first              +01:00
-    Example/City  2029-03-25T01:00:00Z  +02:00  2029-03-25T02:00:00  2029-03-25T03:00:00
-    Example/City  2029-10-28T01:00:00Z  +01:00  2029-10-28T03:00:00  2029-10-28T02:00:00
-    Example/City  2030-03-31T01:00:00Z  +02:00  2030-03-31T02:00:00  2030-03-31T03:00:00
-    Example/City  2030-10-27T01:00:00Z  +01:00  2030-10-27T03:00:00  2030-10-27T02:00:00
-
-    Transitions in the new edition, through 2030
-    zone          from                  offset  clock before         clock after
-    Example/City  at first              +01:00
-    Example/City  2029-03-25T01:00:00Z  +02:00  2029-03-25T02:00:00  2029-03-25T03:00:00
-
-    Stretches where the editions disagree
-    zone          from                  until                 old     new
-    Example/City  2029-10-28T01:00:00Z  2030-03-31T01:00:00Z  +01:00  +02:00
-    Example/City  2030-10-27T01:00:00Z  2031-03-30T01:00:00Z  +01:00  +02:00
-    Example/City has 7,969 more stretches after 2030, from 2031-10-26T01:00:00Z.
-
-    """
-  with_no_files(() => {
-    write_file("old", yearly)
-    write_file("new", permanent)
-    expect run_command("old new --tables --from 2029 --through 2030")
-      == CommandResult { stdout: expected }
-  })
-}
-
-test "zones come in the old edition's order, and those that one edition lacks are named"
-    with scenarios {
-  expected = """
-    Stretches where the editions disagree
-    zone              from                  until                 old        new
-    Africa/Monrovia   the start of 0000     the end of 9999       -00:44:30  +00:00
-    America/New_York  2029-03-11T07:00:00Z  2029-04-01T07:00:00Z  -05:00     -04:00
-    America/New_York  2029-10-28T06:00:00Z  2029-11-04T06:00:00Z  -05:00     -04:00
-    Gone is only in the old edition, so it wasn't compared.
-    America/New_York has 2 more stretches before 2029.
-    America/New_York has 15,940 more stretches after 2029, from 2030-03-10T07:00:00Z.
-    Added is only in the new edition, so it wasn't compared.
-
-    """
-  with_no_files(() => {
-    write_file("old", concat([
-      "zone Gone\n  base +00:00\nzone Africa/Monrovia\n  base -00:44:30\n",
-      old_rules,
-    ]))
-    write_file("new", concat([
-      new_rules,
-      "zone Added\n  base +00:00\nzone Africa/Monrovia\n  base +00:00\n",
-    ]))
-    expect run_command("old new --from 2029") == CommandResult { stdout: expected }
   })
 }
 
