@@ -1,7 +1,6 @@
 // These tests run the real main on a simulated machine. This file has the helpers for that, and the
 // tests of the example and the exit code. Each other subject has a file in end_to_end/.
 import server/scenarios { CommandResult, run_command, write_file }
-import ./messages { starts_too_late, swallowed }
 
 pub const old_rules: [u8] = embed "../examples/old.rules"
 pub const new_rules: [u8] = embed "../examples/new.rules"
@@ -37,16 +36,6 @@ pub const example_stretches = """
 test "the example's stretches" with scenarios {
   with_examples(() => {
     expect run_command("old new") == CommandResult { stdout: example_stretches }
-  })
-}
-
-test "rules that can't be read are refused, with the file and the line" with scenarios {
-  with_examples(() => {
-    write_file("bad", "zone A\nbase")
-    expect run_command("old missing") == refused("missing: no such file or folder")
-    expect run_command("bad new") == refused(
-      "bad:2: expected a signed amount under a day, such as +01:00, but found the end of the line"
-    )
   })
 }
 
@@ -90,103 +79,6 @@ test "one affected appointment of any kind makes the exit code 1, wherever it st
     expect table.exit_code == 1 and table.stdout.contains("2 unchanged")
     expect table.stdout.contains("1 {verdict}")
     expect run_command("old new some --csv").exit_code == 1
-  })
-}
-
-test "bad rows are all named, and nothing else is printed" with scenarios {
-  with_examples(() => {
-    write_file("bad", "id,zone,pin,time\n,,,x\na,Mars,wall,2028-01-01 00:00\n")
-    expect run_command("old new bad")
-      == refused("bad:2: the id is blank\nzonediff: bad:3: the old edition has no zone \"Mars\"")
-  })
-}
-
-test "a row of the wrong width is named by its line, and not by its place" with scenarios {
-  booked = """
-    id,zone,pin,time,note
-
-    a,Asia/Tokyo,wall,2028-03-20 09:00,"two
-    lines"
-    b,Asia/Tokyo,wall,2028-03-20 10:00,room 2, upstairs
-
-    """
-  with_no_files(() => {
-    write_file("tokyo", "zone Asia/Tokyo\n  base +09:00\n")
-    write_file("booked", booked)
-    expect run_command("tokyo tokyo booked")
-      == refused("booked:5: a row has a different number of cells than the header")
-  })
-}
-
-test "a row that isn't UTF-8 is named" with scenarios {
-  with_examples(() => {
-    row = "a,Asia/Tokyo,wall,2028-01-01 10:00"
-    write_file("bad", concat([
-      "id,zone,pin,time,who\n{row},Ann\n{row},Jos",
-      [0xe9],
-      "\n{row},Bo\n",
-    ]))
-    expect run_command("old new bad") == refused("bad:3: this line isn't UTF-8 text")
-  })
-}
-
-type Position = Int where 0 <= it <= 500
-
-test "whichever byte of a file is damaged, a refusal says where to look" (
-  is_rules: Bool,
-  position: Position,
-  byte: u8,
-) with scenarios {
-  var bytes = if is_rules { copy old_rules } else { copy example_appointments }
-  at = position % bytes.size
-  bytes[at] = byte
-  with_examples(() => {
-    write_file("bad", bytes)
-    outcome = run_command(if is_rules { "bad new" } else { "old new bad" })
-    expect outcome.exit_code <= 2 and (outcome.exit_code == 2) == (outcome.stderr != "")
-    for message in outcome.stderr.lines() {
-      expect message.strip_prefix("zonediff: bad:") is some(rest)
-        and rest.cut(':').0.to_int() is not none
-    }
-
-    // The examples are ASCII, so such a byte is never part of a character.
-    if byte >= 0x80 {
-      line = 1 + bytes[..at].count(one => one == '\n')
-      expect outcome == refused("bad:{line}: this line isn't UTF-8 text")
-    }
-  })
-}
-
-test "--csv prints only the appointments, with their ids intact" with scenarios {
-  with_examples(() => {
-    write_file("one", "id,zone,pin,time\n\"Ann, 007\",America/New_York,wall,2028-03-12 02:00\n")
-    expected = """
-      id,zone,pin,time,verdict,old,new,note
-      "Ann, 007",America/New_York,wall,2028-03-12T02:00:00,now impossible,2028-03-12T07:00:00Z,none,the clock skips this time
-
-      """
-    expect run_command("old new one --csv") == CommandResult { exit_code: 1, stdout: expected }
-    expect run_command("old new --csv") == refused("--csv needs APPOINTMENTS (see --help)")
-  })
-}
-
-test "a time that the new rules repeat twice is reported with all three instants" with scenarios {
-  with_no_files(() => {
-    write_file("old", "zone A\nbase +02:00")
-    write_file(
-      "new",
-      """
-        zone A
-          base +02:00
-          base +01:00 on May 1 at 01:00 utc in 2028
-          base +00:00 on May 1 at 02:00 utc in 2028
-        """,
-    )
-    write_file("one", "id,zone,pin,time\na,A,wall,2028-05-01 02:30\n")
-    instants = "2028-05-01T00:30:00Z or 2028-05-01T01:30:00Z or 2028-05-01T02:30:00Z"
-    expect run_command("old new one").stdout.contains("  {instants}  ")
-    expect run_command("old new one --csv").stdout
-      .contains(",newly ambiguous,2028-05-01T00:30:00Z,{instants},")
   })
 }
 
@@ -677,64 +569,6 @@ fn affected_lines(csv_report: Str) -> List<Text> {
   csv_report.lines()[1..].filter(line => not line.contains(",unchanged,")).map(line => "{line}")
 }
 
-test "a repeat rule under another heading is refused" with scenarios {
-  booked = """
-    id,zone,pin,time,rrule
-    physio,America/New_York,wall,2028-03-07 09:00,FREQ=WEEKLY;COUNT=3
-
-    """
-  with_examples(() => {
-    write_file("booked", booked)
-    expect run_command("old new booked") == refused(
-      `booked:2: column 5 ("rrule") is ignored, but has a repeat rule, so remove it or head it `
-        + `"repeat", with any cancelled days under "except"`
-    )
-  })
-}
-
-test "two ditto marks don't hide the row between them" with scenarios {
-  in_last_column = """
-    id,zone,pin,time,room
-    a,America/New_York,wall,2028-01-10 09:00,Room 4
-    b,America/New_York,wall,2028-02-10 09:00,"
-    c,America/New_York,wall,2028-03-20 09:00,"
-
-    """
-  in_id = """
-    id,zone,pin,time
-    Lee,America/New_York,wall,2028-01-10 09:00
-    ",America/New_York,Wall,2028-03-20 09:00
-    ",America/New_York,wall,2028-07-10 09:00
-
-    """
-  with_examples(() => {
-    write_file("booked", each(in_last_column, in_id))
-    expect run_command("old new booked") == refused("booked:3: {swallowed}")
-  })
-}
-
-test "notes that only look a little like a row or a series are still ignored" with scenarios {
-  booked = """
-    id,zone,pin,time,repeat,notes
-    painter,America/New_York,wall,2028-03-20 09:00,,"To paint:
-    ceiling, wall, door"
-    call,America/New_York,wall,2028-01-10 09:00,,"wall, America/New_York"
-    physio,America/New_York,wall,2028-03-07 09:00,FREQ=WEEKLY;COUNT=2,was FREQ=DAILY
-
-    """
-  expected = """
-    id,zone,pin,time,series,verdict,old,new,note
-    painter,America/New_York,wall,2028-03-20T09:00:00,,shifted,2028-03-20T14:00:00Z,2028-03-20T13:00:00Z,happens 1h earlier
-    call,America/New_York,wall,2028-01-10T09:00:00,,unchanged,2028-01-10T14:00:00Z,2028-01-10T14:00:00Z,
-    physio,America/New_York,wall,2028-03-14T09:00:00,2 of 2,shifted,2028-03-14T14:00:00Z,2028-03-14T13:00:00Z,happens 1h earlier
-
-    """
-  with_examples(() => {
-    write_file("booked", booked)
-    expect run_command("old new booked --csv") == CommandResult { exit_code: 1, stdout: expected }
-  })
-}
-
 test "an instant UNTIL keeps a date that either clock has reached, even if it's then put back"
     with scenarios {
   booked = """
@@ -767,58 +601,6 @@ test "an instant UNTIL keeps a date that either clock has reached, even if it's 
   })
 }
 
-test "a note says if a time was already impossible or ambiguous" with scenarios {
-  isle = """
-    zone Isle
-      base +00:00
-      save +01:00 on March 26 at 02:00 in 2028
-      save +00:00 on October 29 at 02:00 in 2028
-
-    """
-  booked = """
-    id,zone,pin,time
-    a,Isle,wall,2028-03-26 02:15
-    b,Isle,wall,2028-03-26 02:30
-    c,Isle,wall,2028-10-29 01:15
-    d,Isle,wall,2028-10-29 01:30
-    e,Isle,instant,2028-10-29T01:15Z
-
-    """
-  expected = """
-    id,zone,pin,time,verdict,old,new,note
-    a,Isle,wall,2028-03-26T02:15:00,now impossible,none,none,was already impossible
-    b,Isle,wall,2028-03-26T02:30:00,shifted,none,2028-03-26T02:00:00Z,was impossible
-    c,Isle,wall,2028-10-29T01:15:00,shifted,2028-10-29T00:15:00Z or 2028-10-29T01:15:00Z,2028-10-29T00:45:00Z,was ambiguous
-    d,Isle,wall,2028-10-29T01:30:00,shifted,2028-10-29T00:30:00Z or 2028-10-29T01:30:00Z,2028-10-29T01:00:00Z or 2028-10-29T01:30:00Z,still ambiguous
-    e,Isle,instant,2028-10-29T01:15:00Z,shifted,2028-10-29T01:15:00+00:00,2028-10-29T01:45:00+00:30,30m later on the clock
-
-    """
-  with_no_files(() => {
-    write_file("old", isle)
-    write_file("new", isle.replace("+01:00", "+00:30"))
-    write_file("booked", booked)
-    expect run_command("old new booked --csv") == CommandResult { exit_code: 1, stdout: expected }
-  })
-}
-
-test "a spreadsheet's export is read, and its ids are written as they came" with scenarios {
-  booked = "\u{feff},,,,\r\n"
-    + "Time, Who ,PIN, Zone,ID\r\n"
-    + "2028-03-20T09:00:00.000,Ann,Wall,America/New_York,\"Lee, 007\"\r\n"
-    + ",,,,\r\n"
-    + " 2028-07-04T09:00-05:00 ,Bo,INSTANT, America/New_York,=1+1\r\n"
-  expected = """
-    id,zone,pin,time,verdict,old,new,note
-    "Lee, 007",America/New_York,wall,2028-03-20T09:00:00,shifted,2028-03-20T14:00:00Z,2028-03-20T13:00:00Z,happens 1h earlier
-    =1+1,America/New_York,instant,2028-07-04T14:00:00Z,unchanged,2028-07-04T10:00:00-04:00,2028-07-04T10:00:00-04:00,
-
-    """
-  with_examples(() => {
-    write_file("booked", booked)
-    expect run_command("old new booked --csv") == CommandResult { exit_code: 1, stdout: expected }
-  })
-}
-
 test "rows with no date line up with one that has a date" with scenarios {
   booked = """
     id,zone,pin,time,repeat,except
@@ -841,31 +623,5 @@ test "rows with no date line up with one that has a date" with scenarios {
     write_file("booked", booked)
     expect run_command("old new booked --horizon 2028")
       == CommandResult { stdout: "{example_stretches}\n{expected}" }
-  })
-}
-
-test "a quote in the header doesn't hide the first row" with scenarios {
-  booked = """
-    id,zone,pin,time,"room
-    a,America/New_York,wall,2028-03-20 09:00,"
-    b,America/New_York,wall,2028-07-04 12:00,Room 4
-
-    """
-  with_examples(() => {
-    write_file("booked", booked)
-    expect run_command("old new booked") == refused("booked:1: {swallowed}")
-  })
-}
-
-test "a swallowed row is named before a repeat rule under another heading" with scenarios {
-  booked = """
-    id,zone,pin,time,rrule,room
-    a,America/New_York,wall,2028-01-10 09:00,FREQ=WEEKLY,"
-    b,America/New_York,wall,2028-03-20 09:00,,"
-
-    """
-  with_examples(() => {
-    write_file("booked", booked)
-    expect run_command("old new booked") == refused("booked:2: {swallowed}")
   })
 }
