@@ -1,3 +1,5 @@
+import ./stories { Story }
+
 // The first transition of a zone at +02:00 that has this one rule.
 fn first_change(rule: Str) -> Text {
   transition = read("zone A\nbase +02:00\n{rule}").zones["A"].timeline.transitions[0]
@@ -138,6 +140,16 @@ test "any other mistake is named before an idle line" {
   )
   expect refusal("zone A\nbase +00:00\nbase +00:00 on May 1 at 00:00 in 2028\n{mistake}")
     == "4: {message}"
+}
+
+test "a zone is refused just if it has an idle line, and the first is named" (story: Story) {
+  lines = story.lines()
+  text = "zone A\n" + lines.map(line => line.text).join("")
+  if lines.find_where(line => line.is_idle) is some(index) {
+    expect read(text) fails problem and problem.line == index + 2
+  } else {
+    expect read(text) succeeds
+  }
 }
 
 const real_rules: [u8] = embed "golden/real.rules"
