@@ -342,43 +342,51 @@ test "a single appointment is refused just for the first ignored cell with a rul
   }
 }
 
+type Field = id | zone | pin | time | repeat | room
 type Ranks = [u8; 6]
-type ColumnIndex = Int where 0 <= it < 6
 type LineIndex = Int where 0 <= it <= 2
 type Distance = Int where 1 <= it <= 2
 
+// Ditto marks join the start of one line to the end of another, which may spoil it in other ways.
+// A header is spared if the mark replaces "room", and comes after each heading that's needed.
+fn spares_header(marked: Field, before_mark: [Field], is_series: Bool) -> Bool {
+  marked is :room
+    and [Field.id, :zone, :pin, :time].all(field => before_mark.has(field))
+    and (before_mark.has(:repeat) or not is_series)
+}
+
+// A row is spared if the marked cell may hold any text, and its pin still suits its time.
+fn spares_row(marked: Field, before_mark: [Field], lines_share_pin: Bool) -> Bool {
+  time_stays_with_pin = before_mark.has(:pin) == before_mark.has(:time)
+  marked is :id | :room and (lines_share_pin or time_stays_with_pin)
+}
+
 test "a pair of ditto marks is refused at the first, in any column and any order of columns" (
   ranks: Ranks,
-  column: ColumnIndex,
+  marked: Field,
   first: LineIndex,
   distance: Distance,
   is_series: Bool,
   is_cr_lf: Bool,
 ) {
   repeat = if is_series { "FREQ=DAILY;COUNT=2" } else { "" }
+  header: List<Text> = Field.all.map(field => "{field.name}")
   wall: List<Text> = ["a", "A", "Wall", "2028-01-01 10:00", repeat, "Room 4"]
   instant: List<Text> = ["b", " A ", " instant", "2028-01-01T10:00Z", repeat, ""]
-  var rows: List<List<Text>> = [
-    ["id", "zone", "pin", "time", "repeat", "room"],
-    wall,
-    instant,
-    wall,
-    instant,
-  ]
-  rows[first][column] = "\""
-  rows[first + distance][column] = "\""
+  var rows: List<List<Text>> = [header, wall, instant, wall, instant]
+  rows[first][Int(marked)] = "\""
+  rows[first + distance][Int(marked)] = "\""
 
-  order = List.filled_by(6, index => index).sorted_by(index => ranks[index])
-  lines = rows.map(row => order.map(index => row[index]).join(","))
+  order = Field.all.sorted_by(field => ranks[Int(field)])
+  lines = rows.map(row => order.map(field => row[Int(field)]).join(","))
   found = refusals(lines.join(if is_cr_lf { "\r\n" } else { "\n" }))
   expect found.size > 0 and found[0].starts_with("{first + 1}: ")
 
-  // The start of one line is joined to the end of another, which may be wrong in other ways too.
-  start = order[..order.find(column) else panic("it's a column")]
+  before_mark = order[..order.find(marked) else panic("every field is in the order")]
   is_otherwise_good = if first == 0 {
-    column == 5 and [0, 1, 2, 3].all(index => start.has(index)) and (start.has(4) or not is_series)
+    spares_header(marked, before_mark, is_series)
   } else {
-    column is 0 | 5 and (distance == 2 or start.has(2) == start.has(3))
+    spares_row(marked, before_mark, lines_share_pin: distance == 2)
   }
 
   if is_otherwise_good { expect found == ["{first + 1}: {swallowed}"] }
