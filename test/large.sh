@@ -2,6 +2,8 @@
 # Runs more than a large team would have: 600 zones that all change, and 200,000 appointments.
 set -eu
 
+. "$(dirname "$0")/helpers.sh"
+
 write_rules() {
   awk -v spring="$1" 'BEGIN {
     for (zone = 0; zone < 600; zone++) {
@@ -22,9 +24,7 @@ awk 'BEGIN {
   for (row = 0; row < 200000; row++) print row ",Z" row % 600 ",wall,2028-" days[row % 4 + 1] " 02:30"
 }' > booked
 
-code=0
-"$PROGRAM" old new booked > out || code=$?
-test "$code" = 1
+expect_exit 1 "$PROGRAM" old new booked
 test "$(tail -n 1 out)" = \
   "200,000 appointments: 100,000 unchanged, 50,000 shifted, 0 newly ambiguous, 50,000 now impossible"
 test "$(grep -c 'has 7,970 more stretches after 2029' out)" = 600
@@ -32,24 +32,18 @@ test "$(grep -c 'has 7,970 more stretches after 2029' out)" = 600
 # A placeholder date adds its own row to the report, and no other line.
 line_count=$(wc -l < out)
 { cat booked; echo "undated,Z0,wall,9999-12-31 00:00"; } > undated
-code=0
-"$PROGRAM" old new undated > out || code=$?
-test "$code" = 1
+expect_exit 1 "$PROGRAM" old new undated
 test "$(wc -l < out)" -eq $((line_count + 1))
 
 # However many rows are bad, each is named.
 sed 's/,wall,/,floating,/' booked > bad
-code=0
-"$PROGRAM" old new bad > out 2> err || code=$?
-test "$code" = 2
+expect_exit 2 "$PROGRAM" old new bad
 test ! -s out
 test "$(grep -c 'expected the pin' err)" = 200000
 
 # Every other pair of rows is joined by ditto marks, and the rest have a rule under another heading.
 awk '{ print $0 "," (NR == 1 ? "rrule" : NR % 4 < 2 ? "\"" : "FREQ=DAILY") }' booked > bad
-code=0
-"$PROGRAM" old new bad > out 2> err || code=$?
-test "$code" = 2
+expect_exit 2 "$PROGRAM" old new bad
 test ! -s out
 test "$(grep -c 'may have swallowed a row' err)" = 50000
 test "$(grep -c '("rrule") is ignored' err)" = 100000
@@ -59,9 +53,7 @@ awk 'BEGIN {
   print "id,zone,pin,time,repeat"
   for (row = 0; row < 600; row++) print row ",Z" row ",wall,2028-01-01 02:30,FREQ=DAILY;COUNT=10000"
 }' > series
-code=0
-"$PROGRAM" old new series > out || code=$?
-test "$code" = 1
+expect_exit 1 "$PROGRAM" old new series
 test "$(tail -n 1 out)" = \
   "600 appointments: 0 unchanged, 0 shifted, 0 newly ambiguous, 600 now impossible"
 test "$(grep -c 'of 10000  *now impossible' out)" = $((600 * 28))
@@ -83,13 +75,11 @@ write_cancelled() {
 }
 
 write_cancelled 2028-03-12 > cancelled
-code=0
-"$PROGRAM" old new cancelled > out || code=$?
-test "$code" = 1
+expect_exit 1 "$PROGRAM" old new cancelled
 test "$(grep -c ' of 10000 ' out)" = 600
 test "$(grep -c ' 72 of 10000  now impossible' out)" = 600
 test "$(grep -c 'more stretches after 2029' out)" = 600
 
 write_cancelled none > cancelled
-"$PROGRAM" old new cancelled > out
+expect_exit 0 "$PROGRAM" old new cancelled
 test "$(grep -c ' 0 of 10000  unchanged' out)" = 600
