@@ -26,63 +26,51 @@ None.
 13. Making an instant `UNTIL` later, short of 9999, never takes a date from a series.
 
 ## Other rules that a user would notice
-- A time that's impossible in both editions is *now impossible*, with a note.
-- A time that was impossible or ambiguous, and now happens once, is *shifted*, with a note.
-- A time that's ambiguous in both editions is *unchanged* if it has the same instants in both, and
-  otherwise *shifted*. A note says that it's still ambiguous.
-- The editions are compared through the year 9999, but only the stretches in a range of years are
-  listed. The report says how many it left out.
-- The rules are lines of plain English, and the appointments are CSV. The tz database's own source
-  format isn't read.
-- `--csv` writes ids exactly as they came, even one such as `=1+1`.
-- A stretch ends wherever either offset changes, so two stretches may touch.
-- A stretch that's partly in the listed years is listed whole.
-- The stretches stop at the end of 9999 in UTC. An appointment that falls after that still gets its
-  verdict, so it can be shifted though the editions are said to agree.
-- For the default last year to list, an instant's year is taken in UTC, and a wall time's as written.
-  An appointment in 9999 or later doesn't count toward it, but keeps its row, and counts in the
-  summary and the exit code. A rule that names 9999 does count.
-- A zone that only one edition has is named and not compared. An appointment in it is a bad row.
-- A row that's refused for a late start gets one message. It names the old edition if that starts too
-  late for this row, and otherwise the new one, with the year of that edition's late start.
-- A late start's year is taken in UTC even just after New Year, so a wall time earlier that night
-  may still get a verdict.
+
+### Reading the rules
 - Zone names are single words, and are matched exactly. Keywords, pins and column names may be in
   either case.
+- A line ends with LF or CR LF. Any other line break in the middle of one, such as a lone CR, is
+  refused, even in a comment.
 - The order of a zone's lines doesn't matter. Changes that are due at one moment make one
   transition, and are refused if they set the same part to different amounts.
-- A change is made the first time that its clock ticks to its time. It's refused if another change
-  makes that clock jump to the time or past it.
+- A change is refused if another change makes its clock jump to its time or past it.
 - A rule is refused if one of its years lacks its date, as with February 29. So is a rule file with
-  no zones, or with two of one name. Only one mistake in the rules is named.
-- An idle line is named only if its edition has no other mistake, in any zone.
+  no zones, or with two of one name.
+- Only one mistake in the rules is named. It's an idle line only if the edition has no other mistake,
+  in any zone.
 - Two lines that make the same change at one moment aren't idle. A line's change counts in the year
   that it's for, even if its day falls in the year before or after.
-- A line of rules ends with LF or CR LF. Any other line break in the middle of one, such as a lone
-  CR, is refused, even in a comment.
-- A file that isn't all UTF-8 is refused, and only the first line that isn't is named. No other
-  encoding is guessed at, even in a column that's ignored.
-- Every bad appointment row is named, up to the first mistake in the CSV itself.
+
+### Reading the appointments
+- If a file of either kind isn't all UTF-8, only the first line that isn't is named. No other encoding
+  is guessed at, even in a column that's ignored.
 - A bad row is named by the line on which it starts. But a stray quote or CR, like a byte that isn't
   UTF-8, is named by its own line.
-- A line break in a cell is LF, CR LF or a lone CR. One at the very end still makes it a cell of
-  several lines. The pin and the zone of a swallowed row have to be in the same cell.
-- Appointments are reported in the file's order. Ids can't be blank, but may repeat. A row with only
-  blank cells is skipped, even above the header. Every other row has to be as wide as the header.
-- Each of the four columns has to be there just once, and `repeat` and `except` once at most. Other
-  columns may share a name.
-- An appointment's time may have seconds, and after them `.000`. Any other fraction, 24:00 and a leap
-  second are refused, and not rounded. A wall time can't have an offset.
-- An instant is never ambiguous or impossible, even if its new local time is one that's repeated.
+- Ids may repeat, and so may the headings of ignored columns. Blank rows may stand above the header.
+- A time may have seconds, and after them `.000`. Any other fraction, 24:00 and a leap second are
+  refused, and not rounded.
 - A `repeat` cell is trimmed only at its ends, so a space inside it is refused, as is a `;` at its
   end. `COUNT` and `INTERVAL` may have leading zeros, but no sign. `UNTIL` can't have the hour 24 or
   a leap second. `WKST` is allowed with any `FREQ`.
-- An `UNTIL` in 9999 still ends its series if it comes before the end of the `--horizon` year. The
-  series is open all the same.
-- The limit of 10,000 dates counts an open series' dates through `--horizon`.
-- A series whose id, zone, pin or time is bad gets that message, whatever its rule says.
+- An `UNTIL` in 9999 still ends its open series if it comes before the end of the `--horizon` year.
+  The limit of 10,000 dates counts an open series' dates through `--horizon`.
 - Cancelling a first date doesn't mend it: it still has to fit `BYDAY` and `UNTIL`, and its zone has to
-  start in time. A row's `except` cell is blamed only if the rest is good, and only for one item.
-- If a series' first date is cancelled and the rest are unchanged, the first that's left gets the row.
-- `--horizon` does nothing if no series is open. `--csv` has no summary and no line about open
-  series, so there only the `+` marks one.
+  start in time.
+- Only the first bad item of an `except` cell is named.
+- The message for a late start names the old edition if that starts too late for the row, and
+  otherwise the new one, with the year of that edition's late start.
+- A line break in a cell is LF, CR LF or a lone CR. One at the very end still makes it a cell of
+  several lines.
+
+### The report
+- A stretch ends wherever either offset changes, so two stretches may touch. One that's partly in the
+  listed years is listed whole.
+- The stretches stop at the end of 9999 in UTC. An appointment that falls after that still gets its
+  verdict, so it can be shifted though the editions are said to agree.
+- A rule that names 9999 lengthens the list of stretches, though an appointment in 9999 doesn't.
+- A note says if a time was already impossible or ambiguous. One that's impossible in both editions is
+  *now impossible*. One that was impossible or ambiguous, and now happens once, is *shifted*. One
+  that's ambiguous in both is *unchanged* if it has the same instants in both, and otherwise *shifted*.
+- An instant is never ambiguous or impossible, even if its new local time is one that's repeated.
+- `--csv` has no summary and no line about open series, so there only the `+` marks one.

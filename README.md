@@ -69,6 +69,7 @@ code. Here and below, a wall appointment's year is taken as it's written, and an
 
 A zone's offset from UTC is its *base* plus its *saving*. It starts with the base on its plain `base`
 line, and with no saving. Each other line sets one of the two, once a year. A `#` begins a comment.
+The rules are lines of plain English, and the tz database's own format isn't read.
 
     zone Example/City
       base +01:00
