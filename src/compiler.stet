@@ -243,8 +243,10 @@ pub fn compile(zone: ZoneRules) -> CompiledZone {
       if is_pending(change, queues) { not history.is_made(change, now) }
     }
 
-    // The survey is right about the steps so far.
+    // The survey has the first saving, once one has been set.
     invariant history.has_first_save(survey.first_save, zone.rules, now)
+
+    // The survey has just the lines that have had no effect so far.
     invariant history.leaves_idle(survey.idle_lines, zone.rules, survey.late_start(), now)
 
     if previous is some(jump) and step.at <= jump.at {
